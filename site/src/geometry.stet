@@ -1,0 +1,98 @@
+// Exact geometry for a slice through the lake. Everything is in whole centimeters, so whether a
+// line is blocked never depends on rounding.
+
+pub const meter = 100
+
+// The slice is 100 m across, and nothing in it lies deeper than that.
+pub type Coordinate = Int where 0 <= it <= 100 * meter
+
+// x runs from the west shore, and y runs down from the surface.
+pub data Point { x: Coordinate, y: Coordinate }
+
+// The distance between two points, rounded down.
+pub fn distance(a: Point, b: Point) -> Int {
+  spec square = (b.x - a.x) * (b.x - a.x) + (b.y - a.y) * (b.y - a.y)
+  claim result >= 0 and result * result <= square < (result + 1) * (result + 1)
+
+  (across, down) = (b.x - a.x, b.y - a.y)
+  (across * across + down * down).isqrt()
+}
+
+// This is positive if a, b and c run clockwise on the chart, and zero if they're in line.
+pub fn turn(a: Point, b: Point, c: Point) -> Int {
+  (b.x - a.x) * (c.y - a.y) - (b.y - a.y) * (c.x - a.x)
+}
+
+pub data Triangle { a: Point, b: Point, c: Point } where turn(a, b, c) > 0
+
+// A triangle includes its edges, so there's no crack between two that share one.
+pub fn Triangle.has(self, point: Point) -> Bool {
+  turn(@a, @b, point) >= 0 and turn(@b, @c, point) >= 0 and turn(@c, @a, point) >= 0
+}
+
+// The same as `turn`, scaled up, for the point that divides a line in the ratio `gone` to `left`.
+// That point needn't be on a whole centimeter.
+spec fn turn_between(a: Point, b: Point, from: Point, to: Point, gone: Int, left: Int) -> Int {
+  (x, y, scale) = (from.x * left + to.x * gone, from.y * left + to.y * gone, gone + left)
+  (b.x - a.x) * (y - a.y * scale) - (b.y - a.y) * (x - a.x * scale)
+}
+
+pub spec fn Triangle.has_between(self, from: Point, to: Point, gone: Int, left: Int) -> Bool {
+  gone > 0
+    and left > 0
+    and turn_between(@a, @b, from, to, gone, left) >= 0
+    and turn_between(@b, @c, from, to, gone, left) >= 0
+    and turn_between(@c, @a, from, to, gone, left) >= 0
+}
+
+// Whether a line stays out of the triangle. Its ends may touch, but a graze on the way blocks it.
+pub fn Triangle.lets_pass(self, from: Point, to: Point) -> Bool {
+  is_outside_edge(@a, @b, from, to)
+    or is_outside_edge(@b, @c, from, to)
+    or is_outside_edge(@c, @a, from, to)
+    or @is_to_one_side(from, to)
+}
+
+fn is_outside_edge(a: Point, b: Point, from: Point, to: Point) -> Bool {
+  (start, end) = (turn(a, b, from), turn(a, b, to))
+  start <= 0 and end <= 0 and (start < 0 or end < 0)
+}
+
+fn Triangle.is_to_one_side(self, from: Point, to: Point) -> Bool {
+  (a, b, c) = (turn(from, to, @a), turn(from, to, @b), turn(from, to, @c))
+  (a > 0 and b > 0 and c > 0) or (a < 0 and b < 0 and c < 0)
+}
+
+// No point between the ends of a line that's let pass is in the triangle, or on its edge.
+pub proof fn passing_never_enters(solid: Triangle, from: Point, to: Point, gone: Int, left: Int) {
+  claim if solid.lets_pass(from, to) { not solid.has_between(from, to, gone, left) }
+
+  if solid.has_between(from, to, gone, left) {
+    stays_outside_edge(solid.a, solid.b, from, to, gone, left)
+    stays_outside_edge(solid.b, solid.c, from, to, gone, left)
+    stays_outside_edge(solid.c, solid.a, from, to, gone, left)
+
+    // A point in a triangle is a weighted mean of its corners. This one is on the line, so the
+    // corners can't all be on one side of that.
+    weight_a = turn_between(solid.b, solid.c, from, to, gone, left)
+    weight_b = turn_between(solid.c, solid.a, from, to, gone, left)
+    weight_c = turn_between(solid.a, solid.b, from, to, gone, left)
+    (a, b, c) = (turn(from, to, solid.a), turn(from, to, solid.b), turn(from, to, solid.c))
+    prove weight_a + weight_b + weight_c == (gone + left) * turn(solid.a, solid.b, solid.c)
+    prove weight_a * a + weight_b * b + weight_c * c == 0
+    mean_keeps_sign(weight_a, weight_b, weight_c, a, b, c)
+  }
+}
+
+proof fn stays_outside_edge(a: Point, b: Point, from: Point, to: Point, gone: Int, left: Int) {
+  require gone > 0 and left > 0
+  claim if is_outside_edge(a, b, from, to) { turn_between(a, b, from, to, gone, left) < 0 }
+
+  prove turn_between(a, b, from, to, gone, left) == left * turn(a, b, from) + gone * turn(a, b, to)
+}
+
+proof fn mean_keeps_sign(u: Int, v: Int, w: Int, a: Int, b: Int, c: Int) {
+  require u >= 0 and v >= 0 and w >= 0 and u + v + w > 0
+  claim if a > 0 and b > 0 and c > 0 { u * a + v * b + w * c > 0 }
+  claim if a < 0 and b < 0 and c < 0 { u * a + v * b + w * c < 0 }
+}
