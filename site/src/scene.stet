@@ -1,0 +1,80 @@
+// The hidden scene: what's solid, and which of its surfaces can send sound back.
+import ./geometry { Point, Triangle, distance, meter, passing_never_enters }
+
+pub const lake_width = 100 * meter
+
+// The ground is solid down to here, which is also the foot of the chart.
+pub const bedrock = 46 * meter
+
+// These are in order of hardness.
+pub type Material = mud | stone | metal
+
+pub table Kind | material: Material {
+  ground       | :mud
+  wall         | :stone
+  roof         | :stone
+  bridge       | :stone
+  vane         | :metal
+  bell         | :metal
+}
+
+// One convex piece of the valley, whose outline runs clockwise.
+pub data Part { kind: Kind, outline: List<Point> }
+
+pub data Solid { shape: Triangle, material: Material }
+
+// A face reflects sound as a mirror does light, wherever nothing else covers it.
+pub data Face { from: Point, to: Point, material: Material }
+
+// A place on a surface.
+pub data Spot { point: Point, material: Material }
+
+pub data Scene {
+  parts: List<Part> = [],
+  solids: List<Solid> = [],
+  faces: List<Face> = [],
+  // A corner scatters sound in every direction.
+  corners: List<Spot> = [],
+}
+
+// A smaller face is no mirror for sound.
+const shortest_face = 3 * meter
+
+pub fn Scene.add(edit self, kind: Kind, outline: [Point], corners: [Point]) {
+  material = kind.material
+  @parts.push(Part { kind, outline })
+  for i in 2..outline.size {
+    @solids.push(Solid {
+      shape: Triangle { a: outline[0], b: outline[i - 1], c: outline[i] },
+      material,
+    })
+  }
+
+  for i, from in outline {
+    to = outline[(i + 1) % outline.size]
+    is_hidden = to.x < from.x or max(from.y, to.y) == bedrock
+    if not is_hidden and distance(from, to) >= shortest_face {
+      @faces.push(Face { from, to, material })
+    }
+  }
+
+  for point in corners { @corners.push(Spot { point, material }) }
+}
+
+// Whether there's only water between two points.
+pub fn Scene.is_clear(self, from: Point, to: Point) -> Bool {
+  @solids.all(solid => solid.shape.lets_pass(from, to))
+}
+
+// Whether there really is something of the spot's material there.
+pub fn Scene.has(self, spot: Spot) -> Bool {
+  @solids.any(solid => solid.material == spot.material and solid.shape.has(spot.point))
+}
+
+// No point between the ends of a clear line is in anything solid, or on its surface.
+pub proof fn clear_means_open_water(scene: Scene, from: Point, to: Point, gone: Int, left: Int) {
+  require scene.is_clear(from, to)
+  claim every solid in scene.solids { not solid.shape.has_between(from, to, gone, left) } by {
+    passing_never_enters(solid.shape, from, to, gone, left)
+  }
+}
