@@ -6,7 +6,6 @@ pub const lake_width = 100 * meter
 // The ground is solid down to here, which is also the foot of the chart.
 pub const bedrock = 46 * meter
 
-// These are in order of hardness.
 pub type Material = mud | stone | metal
 
 pub table Kind | material: Material {

@@ -1,0 +1,109 @@
+// What a ping hears.
+import ./geometry { Point, distance, meter }
+import ./routes { Route }
+import ./scene { Material, Scene, Spot }
+
+// The recorder stops listening once sound has had time to go this far and come back.
+pub const longest_range = 60 * meter
+
+// Sound goes 1,500 meters a second through water.
+pub const distance_per_millisecond = 150
+
+const quietest_double_bounce = 24
+
+// All that the player is told about an echo. It has no direction.
+pub data Blip {
+  // This is half of the whole journey, which is all that a delay can tell.
+  range: Int,
+  // The hardest thing that the sound touched.
+  voice: Material,
+  // From 0 to 100.
+  loudness: Int,
+  // How far the blip spreads to each side on the trace, in centimeters of range.
+  blur: Int,
+}
+
+pub data Echo { route: Route, blip: Blip }
+
+pub fn Echo.bounced_twice(self) -> Bool { @route is :twice(_, _) }
+
+// An echo is real if it bounces off things that are there, has open water on every leg, and is as
+// late as that journey makes it.
+pub spec fn is_real(echo: Echo, scene: Scene, boat: Point) -> Bool {
+  match echo.route {
+    :once(spot) => scene.has(spot)
+      and scene.is_clear(boat, spot.point)
+      and echo.blip.range == distance(boat, spot.point)
+    :twice(first, second) => {
+      (a, b) = (first.point, second.point)
+      scene.has(first)
+        and scene.has(second)
+        and scene.is_clear(boat, a)
+        and scene.is_clear(a, b)
+        and scene.is_clear(b, boat)
+        and echo.blip.range == (distance(boat, a) + distance(a, b) + distance(b, boat)) / 2
+    }
+  }
+}
+
+// The echoes of one ping, earliest first.
+pub fn listen(scene: Scene, boat: Point) -> List<Echo> {
+  claim every echo in result { is_real(echo, scene, boat) }
+  claim every i in 1..result.size { result[i - 1].blip.range <= result[i].blip.range }
+
+  var heard = List<Echo>()
+  for route in routes.propose(scene, boat) {
+    echo = Echo { route, blip: blip_of(route, boat) }
+    if echo.is_recorded() and is_open(route, scene, boat) { heard.push(echo) }
+  }
+
+  heard.sort_by(echo => echo.blip.range)
+  heard
+}
+
+fn is_open(route: Route, scene: Scene, boat: Point) -> Bool {
+  match route {
+    :once(spot) => scene.is_clear(boat, spot.point) and scene.has(spot)
+    :twice(first, second) => scene.is_clear(boat, first.point)
+      and scene.is_clear(first.point, second.point)
+      and scene.is_clear(second.point, boat)
+      and scene.has(first)
+      and scene.has(second)
+  }
+}
+
+fn Echo.is_recorded(self) -> Bool {
+  @blip.range <= longest_range
+    and (not @bounced_twice() or @blip.loudness >= quietest_double_bounce)
+}
+
+// Distance fades and smears a blip, and so does a second bounce, so neither is a sure sign.
+fn blip_of(route: Route, boat: Point) -> Blip {
+  match route {
+    :once(spot) =>
+      faded(distance(boat, spot.point), spot.material, percent_returned(spot.material), 10)
+    :twice(first, second) => {
+      (a, b) = (first.point, second.point)
+      range = (distance(boat, a) + distance(a, b) + distance(b, boat)) / 2
+      (one, other) = (percent_returned(first.material), percent_returned(second.material))
+      voice = if one >= other { first.material } else { second.material }
+      faded(range, voice, one * other / 100, 36)
+    }
+  }
+}
+
+fn faded(range: Int, voice: Material, loudness: Int, blur: Int) -> Blip {
+  half_strength_range = 90 * meter
+  Blip {
+    range,
+    voice,
+    loudness: loudness * half_strength_range / (half_strength_range + range),
+    blur: blur + range / 250,
+  }
+}
+
+table percent_returned(material: Material) -> Int {
+  :mud   => 50
+  :stone => 65
+  :metal => 100
+}
