@@ -39,6 +39,15 @@ pub fn build(edit rng: Rng) -> Village {
   village
 }
 
+// The spire gets the first vane, and other roofs get the rest.
+pub fn Village.with_vanes(self, count: Int, edit rng: Rng) -> Scene {
+  var scene = @scene
+  buildings.add_vane(edit scene, @ridges[0])
+  for ridge in rng.sample(@ridges[1..], count - 1) { buildings.add_vane(edit scene, ridge) }
+
+  scene
+}
+
 fn Village.raise(edit self, building: Building, plot: Plot, edit rng: Rng) {
   match building {
     :cottage | :barn => {

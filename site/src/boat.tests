@@ -1,0 +1,20 @@
+import ./buildings { Plot, add_bell, add_bridge }
+import ./samples { flat_bed, lone_house, meters }
+
+test "a hook lands on the first thing under the boat" {
+  expect [20, 48, 50].map(position => sounding(lone_house(), position)) == [3000, 2177, 2000]
+}
+
+test "a hook catches the bell from within a meter" {
+  var scene = flat_bed()
+  add_bell(edit scene, meters(40, 28))
+  expect [38, 39, 40, 41, 42].filter(position => can_hook(scene, position, meters(40, 28)))
+    == [39, 40, 41]
+}
+
+test "a hook can't get through a bridge" {
+  var scene = flat_bed()
+  add_bell(edit scene, meters(40, 28))
+  add_bridge(edit scene, Plot { left: 3600, right: 4400, level: 2500 })
+  expect not can_hook(scene, each(39, 40, 41), meters(40, 28))
+}

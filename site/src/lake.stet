@@ -1,0 +1,102 @@
+// A lake is a drowned village with a bell that can fairly be found.
+import random
+import ./boat { Position, afloat, can_hook, sounding }
+import ./buildings { bell_height }
+import ./echoes { Echo, listen }
+import ./geometry { Point, meter }
+import ./scene { Scene, Spot }
+import ./village
+
+pub const lake_count = 365
+pub type LakeNumber = Int where 1 <= it <= lake_count
+
+// Arcs from positions that are closer than this many meters cross at too fine an angle to read.
+const listening_gap = 8
+
+// The bell has settled this far into the mud.
+const sunk = 10
+
+pub type Lake {
+  pub readonly scene: Scene,
+  pub readonly crown: Point,
+  hooked_from: Position,
+  heard_from: Posts,
+}
+  // A hook can reach the bell.
+  claim can_hook(@scene, @hooked_from, @crown)
+  // Three positions hear it directly, and they're well apart.
+  claim hears_directly(@scene, @heard_from.west, @crown)
+  claim hears_directly(@scene, @heard_from.middle, @crown)
+  claim hears_directly(@scene, @heard_from.east, @crown)
+  claim @heard_from.west + 8 <= @heard_from.middle <= @heard_from.east - 8
+
+data Posts { west: Position, middle: Position, east: Position }
+
+pub fn is_straight_from(echo: Echo, crown: Point) -> Bool {
+  echo.route == :once(Spot { point: crown, material: :metal })
+}
+
+// This asks what a ping would really record, and not just whether the way is clear.
+fn hears_directly(scene: Scene, position: Position, crown: Point) -> Bool {
+  listen(scene, afloat(position)).any(echo => is_straight_from(echo, crown))
+}
+
+// Weathervanes ring as the bell does, so more of them make a harder lake.
+pub table vane_count(number: LakeNumber) -> Int {
+  1     => 1
+  2..=3 => 2
+  4..=6 => 3
+  else  => 4
+}
+
+// The same number always gives the same lake. A few villages are too steep and crowded to have a
+// fair place for the bell, and are built again. A test builds every lake, to show that this ends.
+pub fn Lake.new(number: LakeNumber) -> Lake {
+  var rng = random.new(number)
+  loop {
+    scene = village.build(edit rng).with_vanes(vane_count(number), edit rng)
+    var places = List.filled_by(85, i => i + 8)
+    rng.shuffle(edit places)
+    for position in places {
+      if with_bell_under(scene, position) is some(lake) { return lake }
+    }
+  }
+}
+
+// Sets the bell on the ground under a position, unless that's no fair place for it.
+fn with_bell_under(empty: Scene, position: Position) -> Lake? {
+  crown = try resting_place(empty, position)
+  var scene = empty
+  buildings.add_bell(edit scene, crown)
+  if not can_hook(scene, position, crown) { return none }
+  west = try next_listener(scene, crown, 1)
+  middle = try next_listener(scene, crown, west + listening_gap)
+  east = try next_listener(scene, crown, middle + listening_gap)
+  Lake { scene, crown, hooked_from: position, heard_from: Posts { west, middle, east } }
+}
+
+fn next_listener(scene: Scene, crown: Point, from: Int) -> Position? {
+  for position in max(from, 1)..=99 {
+    // The first test is only a shortcut, since it's far quicker than a ping.
+    if scene.is_clear(afloat(position), crown) and hears_directly(scene, position, crown) {
+      return position
+    }
+  }
+
+  none
+}
+
+// Where the crown would be, if there's open and gentle mud for the bell to stand on.
+fn resting_place(scene: Scene, position: Position) -> Point? {
+  level = sounding(scene, position)
+  for offset in -2..=2 {
+    nearby = try Position.of(position + offset)
+    depth = sounding(scene, nearby)
+    is_mud = scene.has(Spot { point: Point { x: nearby * meter, y: depth + 1 }, material: :mud })
+    if not is_mud or (depth - level).abs() > 70 * offset.abs() { return none }
+  }
+
+  // The bell settles until its downhill side is in the mud too.
+  lip = max(sounding(scene, position - 1), sounding(scene, position + 1)) + sunk
+  Point { x: position * meter, y: lip - bell_height }
+}
