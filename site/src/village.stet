@@ -68,8 +68,15 @@ fn lay_out(edit rng: Rng) -> List<(Building, Plot)> {
 
   var gaps =
     List.filled_by(street.size + 1, i => if 0 < i < street.size { narrowest_lane } else { bank })
-  spare = lake_width / meter - gaps.sum() - street.sum(building => building.width)
-  for _ in 0..spare { gaps[rng.below(gaps.size)] += 1 }
+  var spare = lake_width / meter - gaps.sum() - street.sum(building => building.width)
+
+  // Spare room goes out in large shares, or the lanes would be in much the same places in every
+  // lake.
+  while spare > 0 {
+    share = min(spare, 3 + rng.below(10))
+    gaps[rng.below(gaps.size)] += share
+    spare -= share
+  }
 
   var plots = List<(Building, Plot)>(), right = 0
   for i, building in street {
