@@ -1,0 +1,105 @@
+// One search of one lake: its log of pings, its hooks, and the echoes that the player discounts.
+import ./boat { Position, afloat, can_hook, sounding }
+import ./echoes { Echo, is_real, listen }
+import ./lake { Lake }
+
+pub const ping_allowance = 16
+pub const hook_allowance = 3
+
+pub data Ping { position: Position, echoes: List<Echo> }
+
+// A hook that has been lowered, and the depth at which it stopped.
+pub data Cast { position: Position, depth: Int, has_bell: Bool }
+
+// An index into the log, and one into that ping's echoes.
+pub data EchoId { ping: Int, echo: Int }
+
+pub type Outcome = searching | raised | lost
+pub type Refusal = over | none_left | done_here
+
+pub type Search {
+  pub readonly lake: Lake,
+  pub readonly log: List<Ping> = [],
+  pub readonly casts: List<Cast> = [],
+  pub readonly discounted: List<EchoId> = [],
+}
+  // Every echo in the log followed a real path from where its ping was sent.
+  claim every ping in @log {
+    every echo in ping.echoes { is_real(echo, @lake.scene, afloat(ping.position)) }
+  }
+  // A hook has the bell just when it could reach it.
+  claim every cast in @casts {
+    cast.has_bell == can_hook(@lake.scene, cast.position, @lake.crown)
+  }
+  claim @log.size <= ping_allowance and @casts.size <= hook_allowance
+
+pub fn Search.new(take lake: Lake) -> Search { Search { lake } }
+
+pub fn Search.pings_left(self) -> Int { ping_allowance - @log.size }
+pub fn Search.hooks_left(self) -> Int { hook_allowance - @casts.size }
+
+pub fn Search.outcome(self) -> Outcome {
+  if @casts.any(cast => cast.has_bell) { return :raised }
+  if @hooks_left() == 0 { :lost } else { :searching }
+}
+
+pub fn Search.ping_refusal(self, position: Position) -> Refusal? {
+  if @outcome() != :searching { return :over }
+  if @pings_left() == 0 { return :none_left }
+  if @log.any(ping => ping.position == position) { :done_here } else { none }
+}
+
+pub fn Search.hook_refusal(self, position: Position) -> Refusal? {
+  if @outcome() != :searching { return :over }
+  if @casts.any(cast => cast.position == position) { :done_here } else { none }
+}
+
+// Returns false if the ping is refused.
+pub fn Search.ping(edit self, position: Position) -> Bool {
+  claim result == ((old self).ping_refusal(position) is none)
+
+  // The new ping goes on the end of the log, and the earlier ones stay as they were.
+  claim if result { @log.size == old @log.size + 1 } else { identical(self, old self) }
+  claim if result { @log[@log.size - 1].position == position }
+  claim if result {
+    @log[@log.size - 1].echoes == listen(@lake.scene, afloat(position))
+  }
+
+  claim every i, earlier in old @log { @log[i] == earlier }
+
+  // Pressing twice never wastes a ping.
+  claim if (old @log).any(earlier => earlier.position == position) { not result }
+
+  if @ping_refusal(position) is not none { return false }
+  @log.push(Ping { position, echoes: listen(@lake.scene, afloat(position)) })
+  true
+}
+
+// Returns false if the hook is refused.
+pub fn Search.lower_hook(edit self, position: Position) -> Bool {
+  claim result == ((old self).hook_refusal(position) is none)
+  claim @log == old @log
+
+  // A bell that's been raised is never lost, and nobody wins from more than a meter away.
+  claim if (old self).outcome() != :searching { identical(self, old self) }
+  claim if result and @outcome() == :raised { -100 <= position * 100 - @lake.crown.x <= 100 }
+
+  if @hook_refusal(position) is not none { return false }
+  has_bell = can_hook(@lake.scene, position, @lake.crown)
+  depth = if has_bell { @lake.crown.y } else { sounding(@lake.scene, position) }
+  @casts.push(Cast { position, depth, has_bell })
+  true
+}
+
+pub fn Search.echo(self, id: EchoId) -> Echo? { (try @log.get(id.ping)).echoes.get(id.echo) }
+
+// Discounting an echo takes it off the chart, and never out of the log.
+pub fn Search.toggle_discount(edit self, id: EchoId) {
+  claim @log == old @log
+
+  if @discounted.has(id) {
+    @discounted.retain(other => other != id)
+  } else if @echo(id) is not none {
+    @discounted.push(id)
+  }
+}

@@ -1,0 +1,47 @@
+import ./geometry { meter }
+
+fn over_the_bell(search: Search) -> Position { search.lake.crown.x / meter }
+
+test "the log has each new position in the order that it was pinged" (positions: List<Position>) {
+  var search = Search(Lake(1)), expected = List<Position>()
+  for position in positions {
+    is_new = not expected.has(position) and expected.size < 16
+    expect search.ping(position) == is_new
+    if is_new { expected.push(position) }
+  }
+
+  expect search.log.map(ping => ping.position) == expected
+}
+
+test "the hooks can still be used once the pings have run out" {
+  var search = Search(Lake(2))
+  for position in 1..=16 { expect search.ping(position) }
+  expect search.ping_refusal(50) == :none_left
+  expect search.lower_hook(over_the_bell(search) + 1)
+  expect search.outcome() == :raised
+}
+
+test "three misses end the search, and a repeated one isn't counted" {
+  var search = Search(Lake(1))
+  expect search.lower_hook(1) and not search.lower_hook(1) and search.lower_hook(2)
+  expect search.outcome() == :searching
+  expect search.lower_hook(over_the_bell(search) - 2)
+  expect search.outcome() == :lost
+  expect not search.lower_hook(over_the_bell(search)) and not search.ping(50)
+}
+
+test "the last hook can win" {
+  var search = Search(Lake(1))
+  expect search.lower_hook(1) and search.lower_hook(2) and search.lower_hook(over_the_bell(search))
+  expect search.outcome() == :raised
+}
+
+test "only an echo that was heard can be discounted, and it can be restored" {
+  var search = Search(Lake(1))
+  _ = search.ping(50)
+  for (ping, echo) in [(0, 1), (0, 2), (0, 999), (1, 0), (-1, 0), (0, 1)] {
+    search.toggle_discount(EchoId { ping, echo })
+  }
+
+  expect search.discounted == [EchoId { ping: 0, echo: 2 }]
+}
