@@ -3,7 +3,7 @@ import ./geometry { Point, Triangle, distance, meter, passing_never_enters }
 
 pub const lake_width = 100 * meter
 
-// The ground is solid down to here, which is also the foot of the chart.
+// The ground is solid down to here, which is below the foot of the chart.
 pub const bedrock = 46 * meter
 
 pub type Material = mud | stone | metal

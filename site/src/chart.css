@@ -1,0 +1,16 @@
+.chart {
+  position: relative;
+  aspect-ratio: 100 / 52;
+  overflow: hidden;
+  border-radius: 10px;
+  box-shadow: 0 0 0 1px var(--line);
+  cursor: crosshair;
+  touch-action: none;
+  user-select: none;
+}
+
+canvas { position: absolute; inset: 0; width: 100%; height: 100%; }
+
+.across, .down { position: absolute; font-size: 0.68rem; line-height: 1; color: #86a6b6; pointer-events: none; }
+.across { bottom: 0.3rem; translate: -50% 0; }
+.down { left: 0.4rem; translate: 0 -120%; }

@@ -1,0 +1,25 @@
+// Steps that the page tests share.
+import test_tabs { BrowserTab, TestColor, css, open_tab }
+
+pub fn open_game() -> BrowserTab {
+  tab = open_tab("/")
+  tab.set_frame_rate(4)
+  tab
+}
+
+// The chart shows 100 m across, and 9 m of sky over 43 m of water.
+fn pixel(tab: BrowserTab, x: F64, depth: F64) -> (F64, F64) {
+  box = tab.bounding_box(css(".chart"))
+  (x / 100.0 * box.width, (depth + 9.0) / 52.0 * box.height)
+}
+
+pub fn point_to(tab: BrowserTab, x: F64, depth: F64) {
+  (left, top) = pixel(tab, x, depth)
+  tab.point_at(css(".chart"), left, top)
+}
+
+// The color of one of the chart's layers, at a place that's given in meters.
+pub fn ink(tab: BrowserTab, layer: Str, x: F64, depth: F64) -> TestColor {
+  (left, top) = pixel(tab, x, depth)
+  tab.color_at(css("canvas#{layer}"), left, top)
+}
