@@ -1,12 +1,27 @@
 // The chart is a stack of canvases, so that only what moves has to be painted on every frame.
 import browser
+import ./echoes { longest_range }
 import ./game
-import ./paint { chart_height, chart_width, fresh_pen, sky_height }
+import ./paint { Pen, chart_height, chart_width, fresh_pen, in_meters, sky_height }
+import ./paint_arcs
 import ./paint_boat { Rowboat }
 import ./paint_scenery
 
+// The newest ping's arcs belong to the moving layer until its wave has passed.
+live settled_pings = game.hunt.log.size - (if game.pinged_at is none { 0 } else { 1 })
+live settled_arcs = game.arcs.filter(arc => arc.id.ping < @settled_pings)
+live spreading_arcs = game.arcs.filter(arc => arc.id.ping == @settled_pings)
+
 pub view Chart() {
   var is_dragging = false
+
+  task paint_survey {
+    restart on @settled_arcs, game.studied, game.hunt.log.size
+
+    pen = await layer("arcs") else return
+    paint_arcs.draw_arcs(pen, @settled_arcs, game.studied)
+    paint_arcs.draw_buoys(pen, game.hunt.log, game.studied)
+  }
 
   <div
     class="chart"
@@ -25,6 +40,7 @@ pub view Chart() {
       height="1040"
       on.mount={paint_scenery.draw(fresh_pen(element) else return)}
     ></canvas>
+    <canvas id="arcs" width="2000" height="1040"></canvas>
     <canvas id="moving" width="2000" height="1040" on.mount={await animate(element)}></canvas>
     <Rulers/>
   </div>
@@ -42,6 +58,12 @@ view Rulers() {
   }
 }
 
+// Wipes one of the canvases, once it's on the page.
+fn layer(id: Str) -> Pen? {
+  await next_draw()
+  fresh_pen(try document.get_element_by_id(id)?.as<HTMLCanvasElement>())
+}
+
 fn steer(event: PointerEvent) {
   game.row_to((event.x / event.width * chart_width).round().to_int_clamped())
 }
@@ -51,7 +73,7 @@ fn animate(canvas: HTMLCanvasElement) {
   var last_frame = await Window.next_frame()
   loop {
     now = await Window.next_frame()
-    if Window.matches_media("(prefers-reduced-motion: reduce)") {
+    if prefers_stillness() {
       rowboat.x = F64(game.position)
     } else {
       rowboat.glide(F64(game.position), (now - last_frame) / 1000.0)
@@ -59,6 +81,22 @@ fn animate(canvas: HTMLCanvasElement) {
 
     last_frame = now
     pen = fresh_pen(canvas) else return
+    draw_ping(pen)
     rowboat.draw(pen)
   }
+}
+
+fn prefers_stillness() -> Bool { Window.matches_media("(prefers-reduced-motion: reduce)") }
+
+// How much of a movement to show, from 0 to 1.
+fn progress(start: MonotonicTime, length: Duration) -> F64 {
+  if prefers_stillness() { return 1.0 }
+  min(F64((Clock.monotonic() - start).ms()) / F64(length.ms()), 1.0)
+}
+
+fn draw_ping(pen: Pen) {
+  start = game.pinged_at else return
+  ping = game.hunt.log.last() else return
+  radius = in_meters(longest_range) * progress(start, game.ping_time)
+  paint_arcs.draw_wave(pen, F64(ping.position), radius, @spreading_arcs)
 }

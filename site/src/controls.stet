@@ -1,4 +1,5 @@
 // The controls under the chart.
+import icons { Icon }
 import ./game
 
 pub view Controls() {
@@ -14,5 +15,8 @@ pub view Controls() {
         on.input={game.row_to(value)}
       />
     </label>
+    <button class="primary" disabled={not game.can_ping} on.click={game.ping()}>
+      <Icon name={icons.radio}/>"Ping"
+    </button>
   </div>
 }

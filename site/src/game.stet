@@ -1,7 +1,37 @@
 // The state of the page, and everything that the player can do to it.
 import ./boat { Position }
+import ./lake { Lake }
+import ./search { Search }
+import ./survey
 
+// A ping is slowed down to last this long, so that its echoes can be told apart.
+pub const ping_time = 1500ms
+
+pub var hunt = Search(Lake(1))
 pub var position: Position = 30
+
+// The place in the log of the ping whose arcs stand out.
+pub var studied = 0
+
+// When the newest ping was sent, for as long as its wave is spreading.
+pub var pinged_at: MonotonicTime? = none
+
+pub live arcs = survey.arcs(@hunt.log, @hunt.discounted)
+pub live can_ping = @hunt.ping_refusal(@position) is none
 
 // Rows as near to a place as the shores allow.
 pub fn row_to(meters: Int) { @position = meters.clamp(1, 99) }
+
+pub fn ping() {
+  if not @hunt.ping(@position) { return }
+  @studied = @hunt.log.size - 1
+  spread_wave()
+}
+
+action spread_wave() {
+  restart if running
+
+  @pinged_at = Clock.monotonic()
+  await sleep(ping_time)
+  @pinged_at = none
+}

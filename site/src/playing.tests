@@ -1,5 +1,6 @@
-// Steps that the page tests share.
-import test_tabs { BrowserTab, TestColor, css, open_tab }
+// Steps that the page tests share. They play on lake 1, where the bell's crown is 56 m along and
+// 31.14 m down, and the tip of the only weathervane is 86 m along and 15.2 m down.
+import test_tabs { BrowserTab, TestColor, css, open_tab, wait }
 
 pub fn open_game() -> BrowserTab {
   tab = open_tab("/")
@@ -22,4 +23,13 @@ pub fn point_to(tab: BrowserTab, x: F64, depth: F64) {
 pub fn ink(tab: BrowserTab, layer: Str, x: F64, depth: F64) -> TestColor {
   (left, top) = pixel(tab, x, depth)
   tab.color_at(css("canvas#{layer}"), left, top)
+}
+
+pub fn ping_from(tab: BrowserTab, positions: [Int]) {
+  for position in positions {
+    tab.type("Boat", "{position}")
+    tab.click("Ping")
+  }
+
+  wait(2s)
 }
