@@ -6,20 +6,17 @@ import ./paint { Pen, chart_height, chart_width, fresh_pen, in_meters, sky_heigh
 import ./paint_arcs
 import ./paint_boat { Rowboat }
 import ./paint_scenery
-
-// The newest ping's arcs belong to the moving layer until its wave has passed.
-live settled_pings = game.hunt.log.size - (if game.pinged_at is none { 0 } else { 1 })
-live settled_arcs = game.arcs.filter(arc => arc.id.ping < @settled_pings)
-live spreading_arcs = game.arcs.filter(arc => arc.id.ping == @settled_pings)
+import ./paint_sketch
 
 pub view Chart() {
   var is_dragging = false
 
   task paint_survey {
-    restart on @settled_arcs, game.studied, game.hunt.log.size
+    restart on game.charted_arcs, game.studied, game.hunt.log.size
 
     pen = await layer("arcs") else return
-    paint_arcs.draw_arcs(pen, @settled_arcs, game.studied)
+    paint_arcs.draw_arcs(pen, game.charted_arcs, game.studied)
+    for drawing in game.sketches { paint_sketch.draw(pen, drawing) }
     paint_arcs.draw_buoys(pen, game.hunt.log, game.studied)
   }
 
@@ -98,5 +95,5 @@ fn draw_ping(pen: Pen) {
   start = game.pinged_at else return
   ping = game.hunt.log.last() else return
   radius = in_meters(longest_range) * progress(start, game.ping_time)
-  paint_arcs.draw_wave(pen, F64(ping.position), radius, @spreading_arcs)
+  paint_arcs.draw_wave(pen, F64(ping.position), radius, game.spreading_arcs)
 }

@@ -45,3 +45,11 @@ test "a place can't be pinged twice" {
   tab.type("Boat", "51")
   expect tab.is_enabled("Ping")
 }
+
+test "a ridge is marked once three pings agree on it" {
+  tab = open_game()
+  ping_from(tab, [40, 60])
+  expect ink(tab, "arcs", 50.0, 24.2).r < 200
+  ping_from(tab, [48])
+  expect ink(tab, "arcs", 50.0, 24.2).r == 242
+}

@@ -2,6 +2,8 @@
 import ./boat { Position }
 import ./lake { Lake }
 import ./search { Search }
+import ./scene { Material }
+import ./sketch
 import ./survey
 
 // A ping is slowed down to last this long, so that its echoes can be told apart.
@@ -16,7 +18,16 @@ pub var studied = 0
 // When the newest ping was sent, for as long as its wave is spreading.
 pub var pinged_at: MonotonicTime? = none
 
-pub live arcs = survey.arcs(@hunt.log, @hunt.discounted)
+live arcs = survey.arcs(@hunt.log, @hunt.discounted)
+
+// The newest ping's arcs aren't part of the chart until its wave has passed.
+live charted_pings = @hunt.log.size - (if @pinged_at is none { 0 } else { 1 })
+pub live charted_arcs = @arcs.filter(arc => arc.id.ping < @charted_pings)
+pub live spreading_arcs = @arcs.filter(arc => arc.id.ping == @charted_pings)
+
+// Metal isn't sketched, since finding it is the player's job.
+pub live sketches = [Material.mud, Material.stone].map(voice => sketch.of(@charted_arcs, voice))
+
 pub live can_ping = @hunt.ping_refusal(@position) is none
 
 // Rows as near to a place as the shores allow.

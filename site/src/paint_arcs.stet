@@ -25,13 +25,15 @@ pub fn draw_arc(pen: Pen, arc: Arc, opacity: F64, width: F64) {
 // The ping that's being studied stands out from the others. Loud arcs go on top of faint ones.
 pub fn draw_arcs(pen: Pen, arcs: [Arc], studied: Int) {
   for arc in arcs.sorted_by(each_arc => each_arc.blip.loudness) {
-    loudness = F64(arc.blip.loudness) / 100.0
-    if arc.id.ping == studied {
-      draw_arc(pen, arc, 1.5 * loudness * loudness, 0.14)
-    } else {
-      draw_arc(pen, arc, 0.55 * loudness * loudness, 0.1)
-    }
+    is_studied = arc.id.ping == studied
+    draw_arc(pen, arc, opacity_of(arc, is_studied), if is_studied { 0.14 } else { 0.1 })
   }
+}
+
+fn opacity_of(arc: Arc, is_studied: Bool) -> F64 {
+  loudness = F64(arc.blip.loudness) / 100.0
+  resting = if arc.blip.voice == :metal { 0.2 + 0.5 * loudness } else { 0.26 * loudness }
+  if is_studied { resting + 0.25 } else { resting }
 }
 
 // A ping's wave spreads from the boat, and leaves each arc behind as it passes.
@@ -39,8 +41,8 @@ pub fn draw_wave(pen: Pen, x: F64, radius: F64, arcs: [Arc]) {
   for arc in arcs {
     behind = radius - in_meters(arc.blip.range)
     if behind < 0.0 { continue }
-    (loudness, flash) = (F64(arc.blip.loudness) / 100.0, (-behind / 6.0).exp())
-    draw_arc(pen, arc, 1.5 * loudness * loudness + 0.6 * flash, 0.14 + 0.15 * flash)
+    flash = (-behind / 6.0).exp()
+    draw_arc(pen, arc, opacity_of(arc, true) + 0.6 * flash, 0.14 + 0.15 * flash)
   }
 
   strength = max(1.0 - radius / in_meters(longest_range), 0.0)

@@ -21,7 +21,7 @@ pub data Village { scene: Scene = Scene {}, ridges: List<Point> = [] }
 
 pub fn build(edit rng: Rng) -> Village {
   var village = Village {}
-  var ground: List<Point> = [Point { x: 0, y: any_length(edit rng, 500, 900) }]
+  var ground: List<Point> = [Point { x: 0, y: any_length(edit rng, 1100, 1500) }]
   for (building, plot) in lay_out(edit rng) {
     slope_to(edit ground, Point { x: plot.left - meter, y: plot.level }, edit rng)
     if building == :bridge { ground.extend(river_bed(plot)) }
@@ -29,7 +29,7 @@ pub fn build(edit rng: Rng) -> Village {
     village.raise(building, plot, edit rng)
   }
 
-  slope_to(edit ground, Point { x: lake_width, y: any_length(edit rng, 500, 900) }, edit rng)
+  slope_to(edit ground, Point { x: lake_width, y: any_length(edit rng, 1100, 1500) }, edit rng)
   for i in 1..ground.size {
     (from, to) = (ground[i - 1], ground[i])
     outline = [from, to, Point { ..to, y: bedrock }, Point { ..from, y: bedrock }]

@@ -1,0 +1,51 @@
+import ./echoes { Blip }
+import ./lake { Lake }
+import ./scene { Spot }
+import ./search { EchoId, Search }
+
+fn arc(center: Int, range: Int, voice: Material = :stone) -> Arc {
+  Arc {
+    id: EchoId { ping: center, echo: 0 },
+    center,
+    blip: Blip { range, voice, loudness: 50, blur: 20 },
+  }
+}
+
+expect of([], :mud).fixes.is_empty()
+
+test "it takes three arcs of one voice to fix a point" {
+  // These all pass through the point that's 50 m along and 24 m down.
+  (west, above, east) = (arc(32, 3000), arc(50, 2400), arc(60, 2600))
+  [fix] = of([west, above, east], :stone).fixes else panic("there should be one fix")
+  expect fix.x.is_near(5000.0, 3.0) and fix.y.is_near(2400.0, 3.0)
+  expect of([west, east], :stone).fixes.is_empty()
+  expect of([west, arc(50, 2420), east], :stone).fixes.is_empty()
+  expect of([west, arc(50, 2400, voice: :mud), east], :stone).fixes.is_empty()
+}
+
+fn is_on(fix: Fix, corner: Spot) -> Bool {
+  (F64(corner.point.x) - fix.x).hypot(F64(corner.point.y) - fix.y) < 50.0
+}
+
+test "six even pings fix nine in ten of the corners that three of them hear, and invent few" {
+  voice = each(Material.mud, Material.stone)
+  var fixes = 0, invented = 0, audible = 0, missed = 0
+  for number in 1..=20 {
+    var hunt = Search(Lake(number))
+    for i in 1..=6 { _ = hunt.ping(14 * i) }
+    corners = hunt.lake.scene.corners.filter(corner => corner.material == voice)
+    found = of(survey.arcs(hunt.log, []), voice).fixes
+    fixes += found.size
+    invented += found.count(fix => not corners.any(corner => is_on(fix, corner)))
+    for corner in corners {
+      if hunt.log.count(ping => ping.echoes.any(echo => echo.route == :once(corner))) < 3 {
+        continue
+      }
+
+      audible += 1
+      if not found.any(fix => is_on(fix, corner)) { missed += 1 }
+    }
+  }
+
+  expect audible > 100 and missed <= audible / 10 and invented <= fixes / 7
+}
