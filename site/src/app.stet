@@ -1,5 +1,6 @@
 import ./chart { Chart }
 import ./controls { Controls }
+import ./readings { Readings }
 
 view Page() {
   <main class="dark">
@@ -10,5 +11,8 @@ view Page() {
       <Chart/>
       <Controls/>
     </div>
+    <aside>
+      <Readings/>
+    </aside>
   </main>
 }

@@ -6,6 +6,7 @@ import ./paint { Pen, chart_height, chart_width, fresh_pen, in_meters, sky_heigh
 import ./paint_arcs
 import ./paint_boat { Rowboat }
 import ./paint_scenery
+import ./paint_sight
 import ./paint_sketch
 
 pub view Chart() {
@@ -61,8 +62,13 @@ fn layer(id: Str) -> Pen? {
   fresh_pen(try document.get_element_by_id(id)?.as<HTMLCanvasElement>())
 }
 
+// Pointing at the sky only rows the boat. Pointing into the water moves the sight there too.
 fn steer(event: PointerEvent) {
   game.row_to((event.x / event.width * chart_width).round().to_int_clamped())
+  depth = event.y / event.height * chart_height - sky_height
+  if depth > 1.0 {
+    game.move_sight(10 * (depth * 10.0).round().to_int_clamped())
+  }
 }
 
 fn animate(canvas: HTMLCanvasElement) {
@@ -79,6 +85,7 @@ fn animate(canvas: HTMLCanvasElement) {
     last_frame = now
     pen = fresh_pen(canvas) else return
     draw_ping(pen)
+    paint_sight.draw(pen, F64(game.position), in_meters(game.sight_depth), game.arcs_in_sight)
     rowboat.draw(pen)
   }
 }

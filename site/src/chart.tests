@@ -53,3 +53,23 @@ test "a ridge is marked once three pings agree on it" {
   ping_from(tab, [48])
   expect ink(tab, "arcs", 50.0, 24.2).r == 242
 }
+
+test "the sight counts the pings that ring where it's put, and lights their arcs" {
+  tab = open_game()
+  ping_from(tab, [30, 50, 62, 56])
+  expect tab.texts(css("dd")) == ["12", "3", "0 pings"]
+  expect ink(tab, "moving", 44.0, 31.14).a == 0
+
+  // A house hides the bell from the first ping.
+  point_to(tab, 56.0, 31.1)
+  tab.pointer_down()
+  tab.pointer_up()
+  wait(1s)
+  expect tab.texts(css("output")) == ["56 m along", "31.1 m down"]
+  expect tab.texts(css("#agreeing")) == ["3 pings"]
+  expect ink(tab, "moving", 44.0, 31.14).a > 100
+
+  tab.type("Boat", "86")
+  tab.type("Sight", "1520")
+  expect tab.texts(css("#agreeing")) == ["4 pings"]
+}

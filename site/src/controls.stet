@@ -1,11 +1,12 @@
 // The controls under the chart.
 import icons { Icon }
 import ./game
+import ./wording
 
 pub view Controls() {
   <div class="controls">
     <label>
-      <span>"Boat " <output>"{game.position} m"</output></span>
+      <span>"Boat " <output>"{game.position} m along"</output></span>
       <input
         type="range"
         aria-label="Boat"
@@ -13,6 +14,19 @@ pub view Controls() {
         max="99"
         value={game.position}
         on.input={game.row_to(value)}
+      />
+    </label>
+    <label>
+      <span>"Sight " <output>"{wording.length(game.sight_depth)} down"</output></span>
+      <input
+        type="range"
+        aria-label="Sight"
+        aria-valuetext={wording.length(game.sight_depth)}
+        min={game.shallowest_sight}
+        max={game.deepest_sight}
+        step="10"
+        value={game.sight_depth}
+        on.input={game.move_sight(value)}
       />
     </label>
     <button class="primary" disabled={not game.can_ping} on.click={game.ping()}>

@@ -1,5 +1,6 @@
 // The state of the page, and everything that the player can do to it.
 import ./boat { Position }
+import ./geometry { Point, meter }
 import ./lake { Lake }
 import ./search { Search }
 import ./scene { Material }
@@ -9,8 +10,12 @@ import ./survey
 // A ping is slowed down to last this long, so that its echoes can be told apart.
 pub const ping_time = 1500ms
 
+pub const shallowest_sight = 2 * meter
+pub const deepest_sight = 42 * meter
+
 pub var hunt = Search(Lake(1))
 pub var position: Position = 30
+pub var sight_depth = 15 * meter
 
 // The place in the log of the ping whose arcs stand out.
 pub var studied = 0
@@ -28,10 +33,15 @@ pub live spreading_arcs = @arcs.filter(arc => arc.id.ping == @charted_pings)
 // Metal isn't sketched, since finding it is the player's job.
 pub live sketches = [Material.mud, Material.stone].map(voice => sketch.of(@charted_arcs, voice))
 
+pub live arcs_in_sight =
+  survey.ringing_through(@charted_arcs, Point { x: @position * meter, y: @sight_depth })
+
 pub live can_ping = @hunt.ping_refusal(@position) is none
 
 // Rows as near to a place as the shores allow.
 pub fn row_to(meters: Int) { @position = meters.clamp(1, 99) }
+
+pub fn move_sight(depth: Int) { @sight_depth = depth.clamp(shallowest_sight, deepest_sight) }
 
 pub fn ping() {
   if not @hunt.ping(@position) { return }

@@ -1,6 +1,7 @@
-// What the chart can make of the log. It sees only blips, so it can't give the hidden scene away.
-import ./boat { Position }
+// What the chart can make of the log. Arcs hold only blips, so they can't give the scene away.
+import ./boat { Position, afloat }
 import ./echoes { Blip }
+import ./geometry { Point, distance }
 import ./search { EchoId, Ping }
 
 // All the places that an echo could have come from, if it bounced once.
@@ -22,3 +23,19 @@ pub fn arcs(log: [Ping], discounted: [EchoId]) -> List<Arc> {
 
   found
 }
+
+// Any two arcs may cross, so it takes three to mean something.
+pub const convincing = 3
+
+// An arc counts as passing through a point if it comes within this many centimeters.
+const near_enough = 40
+
+pub fn ringing_through(charted: [Arc], point: Point) -> List<Arc> {
+  charted.filter(arc => arc.blip.voice == :metal and arc.passes(point))
+}
+
+fn Arc.passes(self, point: Point) -> Bool {
+  (distance(afloat(@center), point) - @blip.range).abs() <= near_enough
+}
+
+pub fn ping_count(charted: [Arc]) -> Int { Set.of(charted.map(arc => arc.id.ping)).size }

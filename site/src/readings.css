@@ -1,0 +1,4 @@
+dl.panel { grid-template-columns: auto auto auto; justify-content: space-between; margin: 0; }
+dt { font-size: 0.78rem; color: var(--muted-foreground); }
+dd { margin: 0; font: 1.5rem var(--font-heading); font-variant-numeric: lining-nums; }
+.convincing dd { color: var(--gold); text-shadow: 0 0 0.8rem #ffcd5f88; }
