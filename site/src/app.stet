@@ -1,6 +1,7 @@
 import ./chart { Chart }
 import ./controls { Controls }
 import ./readings { Readings }
+import ./recorder { Recorder }
 
 view Page() {
   <main class="dark">
@@ -10,6 +11,7 @@ view Page() {
     <div class="water">
       <Chart/>
       <Controls/>
+      <Recorder/>
     </div>
     <aside>
       <Readings/>

@@ -13,10 +13,10 @@ pub view Chart() {
   var is_dragging = false
 
   task paint_survey {
-    restart on game.charted_arcs, game.studied, game.hunt.log.size
+    restart on game.settled_arcs, game.studied, game.hunt.log.size
 
     pen = await layer("arcs") else return
-    paint_arcs.draw_arcs(pen, game.charted_arcs, game.studied)
+    paint_arcs.draw_arcs(pen, game.settled_arcs, game.studied)
     for drawing in game.sketches { paint_sketch.draw(pen, drawing) }
     paint_arcs.draw_buoys(pen, game.hunt.log, game.studied)
   }
@@ -85,6 +85,7 @@ fn animate(canvas: HTMLCanvasElement) {
     last_frame = now
     pen = fresh_pen(canvas) else return
     draw_ping(pen)
+    draw_picked_echo(pen)
     paint_sight.draw(pen, F64(game.position), in_meters(game.sight_depth), game.arcs_in_sight)
     rowboat.draw(pen)
   }
@@ -103,4 +104,10 @@ fn draw_ping(pen: Pen) {
   ping = game.hunt.log.last() else return
   radius = in_meters(longest_range) * progress(start, game.ping_time)
   paint_arcs.draw_wave(pen, F64(ping.position), radius, game.spreading_arcs)
+}
+
+fn draw_picked_echo(pen: Pen) {
+  ping = game.studied_ping else return
+  echo = game.picked_echo else return
+  paint_arcs.draw_picked(pen, ping.position, echo.blip.range)
 }

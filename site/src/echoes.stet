@@ -102,7 +102,7 @@ fn faded(range: Int, voice: Material, loudness: Int, blur: Int) -> Blip {
   }
 }
 
-table percent_returned(material: Material) -> Int {
+pub table percent_returned(material: Material) -> Int {
   :mud   => 50
   :stone => 65
   :metal => 100

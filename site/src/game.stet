@@ -2,7 +2,7 @@
 import ./boat { Position }
 import ./geometry { Point, meter }
 import ./lake { Lake }
-import ./search { Search }
+import ./search { EchoId, Search }
 import ./scene { Material }
 import ./sketch
 import ./survey
@@ -17,18 +17,26 @@ pub var hunt = Search(Lake(1))
 pub var position: Position = 30
 pub var sight_depth = 15 * meter
 
-// The place in the log of the ping whose arcs stand out.
+// The place in the log of the ping whose trace is shown, and which of its echoes is picked out.
 pub var studied = 0
+pub var picked: Int? = none
+pub var hidden_voices: List<Material> = []
 
 // When the newest ping was sent, for as long as its wave is spreading.
 pub var pinged_at: MonotonicTime? = none
+
+pub live studied_ping = @hunt.log.get(@studied)
+pub live picked_id = @picked.map(echo => EchoId { ping: @studied, echo })
+pub live picked_echo = if @picked_id is some(id) { @hunt.echo(id) } else { none }
 
 live arcs = survey.arcs(@hunt.log, @hunt.discounted)
 
 // The newest ping's arcs aren't part of the chart until its wave has passed.
 live charted_pings = @hunt.log.size - (if @pinged_at is none { 0 } else { 1 })
-pub live charted_arcs = @arcs.filter(arc => arc.id.ping < @charted_pings)
-pub live spreading_arcs = @arcs.filter(arc => arc.id.ping == @charted_pings)
+live charted_arcs = @arcs.filter(arc => arc.id.ping < @charted_pings)
+live shown_arcs = @arcs.filter(arc => not @hidden_voices.has(arc.blip.voice))
+pub live settled_arcs = @shown_arcs.filter(arc => arc.id.ping < @charted_pings)
+pub live spreading_arcs = @shown_arcs.filter(arc => arc.id.ping == @charted_pings)
 
 // Metal isn't sketched, since finding it is the player's job.
 pub live sketches = [Material.mud, Material.stone].map(voice => sketch.of(@charted_arcs, voice))
@@ -45,7 +53,7 @@ pub fn move_sight(depth: Int) { @sight_depth = depth.clamp(shallowest_sight, dee
 
 pub fn ping() {
   if not @hunt.ping(@position) { return }
-  @studied = @hunt.log.size - 1
+  study(@hunt.log.size - 1)
   spread_wave()
 }
 
@@ -55,4 +63,29 @@ action spread_wave() {
   @pinged_at = Clock.monotonic()
   await sleep(ping_time)
   @pinged_at = none
+}
+
+pub fn study(index: Int) {
+  @studied = index
+  @picked = none
+}
+
+pub fn pick_nearest(voice: Material, range: Int) {
+  sent = @studied_ping else return
+  @picked = survey.nearest_echo(sent, voice, range)
+}
+
+// Picks the next echo or the previous one, and goes round at the ends.
+pub fn step_echo(step: Int) {
+  count = @studied_ping?.echoes.size else 0
+  if count == 0 { return }
+  from = @picked else (if step > 0 { -1 } else { 0 })
+  @picked = (from + step).floor_mod(count)
+}
+
+pub fn toggle_discount() { @hunt.toggle_discount(@picked_id else return) }
+
+pub fn show_voice(voice: Material, is_shown: Bool) {
+  @hidden_voices.retain(other => other != voice)
+  if not is_shown { @hidden_voices.push(voice) }
 }

@@ -36,6 +36,12 @@ fn opacity_of(arc: Arc, is_studied: Bool) -> F64 {
   if is_studied { resting + 0.25 } else { resting }
 }
 
+pub fn draw_picked(pen: Pen, center: Int, range: Int) {
+  pen.set_line_dash([0.9, 0.5])
+  stroke_half_circle(pen, F64(center), in_meters(range), "#ffffff", 0.18)
+  pen.set_line_dash(List<F64>())
+}
+
 // A ping's wave spreads from the boat, and leaves each arc behind as it passes.
 pub fn draw_wave(pen: Pen, x: F64, radius: F64, arcs: [Arc]) {
   for arc in arcs {

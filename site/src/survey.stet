@@ -2,6 +2,7 @@
 import ./boat { Position, afloat }
 import ./echoes { Blip }
 import ./geometry { Point, distance }
+import ./scene { Material }
 import ./search { EchoId, Ping }
 
 // All the places that an echo could have come from, if it bounced once.
@@ -39,3 +40,9 @@ fn Arc.passes(self, point: Point) -> Bool {
 }
 
 pub fn ping_count(charted: [Arc]) -> Int { Set.of(charted.map(arc => arc.id.ping)).size }
+
+// Which of a ping's echoes of one voice is closest to a range.
+pub fn nearest_echo(ping: Ping, voice: Material, range: Int) -> Int? {
+  in_voice = arcs([ping], []).filter(arc => arc.blip.voice == voice)
+  in_voice.min_by(arc => (arc.blip.range - range).abs())?.id.echo
+}

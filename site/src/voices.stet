@@ -7,3 +7,9 @@ pub table tint(voice: Material) -> Str {
   :stone => "150 180 255"
   :metal => "255 205 95"
 }
+
+pub table title(voice: Material) -> Str {
+  :mud   => "Mud"
+  :stone => "Stone"
+  :metal => "Metal"
+}

@@ -1,0 +1,100 @@
+// The trace of one ping, on which an echo can be picked out and discounted.
+import icons { Icon }
+import ./echoes { Blip, distance_per_millisecond, longest_range }
+import ./game
+import ./scene { Material }
+import ./search { EchoId }
+import ./voices
+import ./wording
+
+const longest_delay = 2 * longest_range / distance_per_millisecond
+
+pub view Recorder() {
+  <section class="panel" aria-label="Trace">
+    <div class="heading">
+      if game.studied_ping is some(ping) {
+        <h2>"Ping {game.studied + 1}, from {ping.position} m"</h2>
+        <Picker/>
+      } else {
+        <h2>"Trace"</h2>
+        <p>"Each echo of a ping will leave a blip here."</p>
+      }
+    </div>
+    <div class="lanes">
+      for voice in Material.all.reversed() { <Lane voice={voice}/> }
+      <div class="axis" aria-hidden="true">
+        for delay in 10..longest_delay by 10 {
+          <span style.left="{F64(100 * delay) / F64(longest_delay)}%">"{delay} ms"</span>
+        }
+      </div>
+    </div>
+  </section>
+}
+
+view Picker() {
+  live is_discounted = game.picked_id is some(id) and game.hunt.discounted.has(id)
+
+  <p id="picked" aria-live="polite">
+    if game.picked_echo is some(echo) {
+      "{wording.blip(echo.blip)}"
+    } else {
+      "Pick a blip. A low, wide one may have bounced twice."
+    }
+  </p>
+  <div class="buttons">
+    <button class="small icon" aria-label="Earlier echo" on.click={game.step_echo(-1)}>
+      <Icon name={icons.chevron_left}/>
+    </button>
+    <button class="small icon" aria-label="Later echo" on.click={game.step_echo(1)}>
+      <Icon name={icons.chevron_right}/>
+    </button>
+    <button
+      class="small discount"
+      disabled={game.picked_echo is none}
+      on.click={game.toggle_discount()}
+    >
+      if @is_discounted { "Restore" } else { "Discount" }
+    </button>
+  </div>
+}
+
+view Lane(voice: Material) {
+  <label class="voice-{voice.name}">
+    <input
+      type="checkbox"
+      aria-label="Show {voice.name} arcs"
+      checked={not game.hidden_voices.has(voice)}
+      on.change={game.show_voice(voice, checked)}
+    />
+    {voices.title(voice)}
+  </label>
+  <svg
+    class="lane voice-{voice.name}"
+    viewBox="0 0 {longest_range} 100"
+    preserveAspectRatio="none"
+    role="img"
+    aria-label="Blips from {voice.name}"
+    on.click={game.pick_nearest(
+      voice,
+      (event.x / event.width * F64(longest_range)).to_int_clamped(),
+    )}
+  >
+    if game.studied_ping is some(ping) {
+      for i, echo in ping.echoes key i {
+        if echo.blip.voice != voice { continue }
+        <path
+          d={outline(echo.blip)}
+          class.picked={game.picked == i}
+          class.discounted={game.hunt.discounted.has(EchoId { ping: game.studied, echo: i })}
+        />
+      }
+    }
+  </svg>
+}
+
+// A hump at the blip's range, as tall as it's loud and as wide as it's blurred.
+fn outline(blip: Blip) -> Text {
+  height = 115 * blip.loudness / echoes.percent_returned(blip.voice)
+  (near, far) = (blip.blur, 2 * blip.blur)
+  "M{blip.range} 100 m{-far} 0 c{near} 0 {near} {-height} {far} {-height} s{near} {height} {far} {height}"
+}

@@ -1,0 +1,56 @@
+import test_tabs { BrowserTab, css, wait }
+import ./playing { ink, open_game, ping_from }
+
+with test_tabs
+
+fn pick_ring(tab: BrowserTab, range: F64) {
+  tab.point_at(css("svg.voice-metal"), range, 80.0)
+  tab.pointer_down()
+  tab.pointer_up()
+}
+
+test "picking a blip gives its delay and its distance" {
+  tab = open_game()
+  expect tab.is_visible("Each echo of a ping will leave a blip here.")
+  ping_from(tab, [86])
+  expect tab.is_visible("Ping 1, from 86 m") and tab.is_disabled("Discount")
+
+  // Sound takes 20.3 ms to go 15.2 m down to the vane and back.
+  pick_ring(tab, 1400.0)
+  expect tab.texts(css("#picked")) == ["Metal, after 20.3 ms, so 15.2 m away."]
+  expect tab.count(css(`path.picked[d^="M1520 "]`)) == 1
+
+  // The vane hides the spire's tip, so next come its eaves, 2.5 m across and 22.2 m down.
+  tab.click("Later echo")
+  expect tab.texts(css("#picked")) == ["Stone, after 29.8 ms, so 22.3 m away."]
+}
+
+test "a discounted echo leaves the chart but not the trace, and can be restored" {
+  tab = open_game()
+  ping_from(tab, [86])
+  blips = tab.count(css(".lane path"))
+  tab.click("Later echo")
+  tab.click("Discount")
+  expect ink(tab, "arcs", 86.0, 15.2).a == 0 and tab.texts(css("#agreeing")) == ["0 pings"]
+  expect tab.count(css(".lane path")) == blips and tab.count(css("path.discounted")) == 1
+  tab.click("Restore")
+  expect ink(tab, "arcs", 86.0, 15.2).a > 100 and tab.texts(css("#agreeing")) == ["1 ping"]
+}
+
+test "a new ping drops the echo that was picked, so the wrong one can't be discounted" {
+  tab = open_game()
+  ping_from(tab, [50])
+  tab.click("Earlier echo")
+  expect tab.is_enabled("Discount")
+  ping_from(tab, [2])
+  expect tab.is_disabled("Discount")
+}
+
+test "one voice's arcs can be hidden" {
+  tab = open_game()
+  ping_from(tab, [50])
+  tab.click("Show stone arcs")
+  expect ink(tab, "arcs", 50.0, 24.2).a == 0 and ink(tab, "arcs", 86.0, 15.2).a > 100
+  tab.click("Show stone arcs")
+  expect ink(tab, "arcs", 50.0, 24.2).a > 50
+}
