@@ -24,11 +24,17 @@ main {
 }
 
 main > header { grid-column: 1 / -1; display: flex; flex-wrap: wrap; align-items: center; gap: 0.25rem 1rem; }
-h1 { font-size: 1.6rem; font-weight: 500; color: #f6e7c6; }
-h2 { font-size: 1.1rem; font-weight: 500; color: #f6e7c6; }
+h1, h2 { margin: 0; font-weight: 500; color: #f6e7c6; }
+h1 { font-size: 1.7rem; }
+h2 { font-size: 1.15rem; }
 
 .water, aside { display: grid; grid-template-columns: minmax(0, 1fr); gap: 0.7rem; }
 .panel { display: grid; gap: 0.5rem; padding: 0.7rem 0.9rem; border: 1px solid var(--line); border-radius: 10px; background: var(--panel); }
+
+.logbook { --background: var(--panel); --card: var(--panel); --border: var(--line); }
+.logbook :is(th, td) { height: auto; padding: 0.2rem 0.3rem; font-size: 0.8rem; }
+.logbook tr { --row-background: var(--panel); }
+.logbook tr:has([aria-current="true"]) { --row-background: #1b3a50; }
 
 @media (max-width: 60rem) {
   main { grid-template-columns: minmax(0, 1fr); padding-inline: 0.6rem; }
