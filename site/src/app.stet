@@ -1,5 +1,6 @@
 import ./chart { Chart }
 import ./controls { Controls }
+import ./guide { Guide }
 import ./logbook { Logbook }
 import ./readings { Readings }
 import ./recorder { Recorder }
@@ -15,6 +16,7 @@ view Page() {
       <Recorder/>
     </div>
     <aside>
+      <Guide/>
       <Readings/>
       <Logbook/>
     </aside>

@@ -1,6 +1,6 @@
 // Where the boat can be, and what a hook that's lowered from it does.
 import ./geometry { Point, meter }
-import ./scene { Scene, bedrock }
+import ./scene { Material, Scene, bedrock }
 
 // The boat stops at whole meters from the west shore.
 pub type Position = Int where 1 <= it <= 99
@@ -22,4 +22,12 @@ pub fn can_hook(scene: Scene, position: Position, crown: Point) -> Bool {
 pub fn sounding(scene: Scene, position: Position) -> Int {
   boat = afloat(position)
   bedrock.partition_point(depth => scene.is_clear(boat, Point { ..boat, y: depth + 1 }))
+}
+
+// What a hook lands on.
+pub fn bottom(scene: Scene, position: Position) -> Material {
+  boat = afloat(position)
+  below = Point { ..boat, y: sounding(scene, position) + 1 }
+  scene.solids.last_where(solid => not solid.shape.lets_pass(boat, below))?.material
+    else panic("there's ground under every position")
 }

@@ -18,3 +18,5 @@ test "a hook can't get through a bridge" {
   add_bridge(edit scene, Plot { left: 3600, right: 4400, level: 2500 })
   expect not can_hook(scene, each(39, 40, 41), meters(40, 28))
 }
+
+expect [20, 48].map(position => bottom(lone_house(), position)) == [:mud, :stone]

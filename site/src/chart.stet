@@ -1,23 +1,23 @@
 // The chart is a stack of canvases, so that only what moves has to be painted on every frame.
 import browser
-import ./echoes { longest_range }
 import ./game
-import ./paint { Pen, chart_height, chart_width, fresh_pen, in_meters, sky_height }
+import ./motion
+import ./paint { Pen, chart_height, chart_width, fresh_pen, sky_height }
 import ./paint_arcs
-import ./paint_boat { Rowboat }
+import ./paint_hook
 import ./paint_scenery
-import ./paint_sight
 import ./paint_sketch
 
 pub view Chart() {
   var is_dragging = false
 
   task paint_survey {
-    restart on game.settled_arcs, game.studied, game.hunt.log.size
+    restart on game.settled_arcs, game.studied, game.hunt.log.size, game.hunt.casts, game.sketches
 
     pen = await layer("arcs") else return
     paint_arcs.draw_arcs(pen, game.settled_arcs, game.studied)
     for drawing in game.sketches { paint_sketch.draw(pen, drawing) }
+    paint_hook.draw_misses(pen, game.hunt.casts)
     paint_arcs.draw_buoys(pen, game.hunt.log, game.studied)
   }
 
@@ -39,7 +39,12 @@ pub view Chart() {
       on.mount={paint_scenery.draw(fresh_pen(element) else return)}
     ></canvas>
     <canvas id="arcs" width="2000" height="1040"></canvas>
-    <canvas id="moving" width="2000" height="1040" on.mount={await animate(element)}></canvas>
+    <canvas
+      id="moving"
+      width="2000"
+      height="1040"
+      on.mount={await motion.animate(element)}
+    ></canvas>
     <Rulers/>
   </div>
 }
@@ -69,45 +74,4 @@ fn steer(event: PointerEvent) {
   if depth > 1.0 {
     game.move_sight(10 * (depth * 10.0).round().to_int_clamped())
   }
-}
-
-fn animate(canvas: HTMLCanvasElement) {
-  var rowboat = Rowboat { x: F64(game.position) }
-  var last_frame = await Window.next_frame()
-  loop {
-    now = await Window.next_frame()
-    if prefers_stillness() {
-      rowboat.x = F64(game.position)
-    } else {
-      rowboat.glide(F64(game.position), (now - last_frame) / 1000.0)
-    }
-
-    last_frame = now
-    pen = fresh_pen(canvas) else return
-    draw_ping(pen)
-    draw_picked_echo(pen)
-    paint_sight.draw(pen, F64(game.position), in_meters(game.sight_depth), game.arcs_in_sight)
-    rowboat.draw(pen)
-  }
-}
-
-fn prefers_stillness() -> Bool { Window.matches_media("(prefers-reduced-motion: reduce)") }
-
-// How much of a movement to show, from 0 to 1.
-fn progress(start: MonotonicTime, length: Duration) -> F64 {
-  if prefers_stillness() { return 1.0 }
-  min(F64((Clock.monotonic() - start).ms()) / F64(length.ms()), 1.0)
-}
-
-fn draw_ping(pen: Pen) {
-  start = game.pinged_at else return
-  ping = game.hunt.log.last() else return
-  radius = in_meters(longest_range) * progress(start, game.ping_time)
-  paint_arcs.draw_wave(pen, F64(ping.position), radius, game.spreading_arcs)
-}
-
-fn draw_picked_echo(pen: Pen) {
-  ping = game.studied_ping else return
-  echo = game.picked_echo else return
-  paint_arcs.draw_picked(pen, ping.position, echo.blip.range)
 }

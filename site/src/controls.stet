@@ -12,6 +12,7 @@ pub view Controls() {
         aria-label="Boat"
         min="1"
         max="99"
+        disabled={game.is_lowering}
         value={game.position}
         on.input={game.row_to(value)}
       />
@@ -31,6 +32,9 @@ pub view Controls() {
     </label>
     <button class="primary" disabled={not game.can_ping} on.click={game.ping()}>
       <Icon name={icons.radio}/>"Ping"
+    </button>
+    <button disabled={not game.can_lower_hook} on.click={game.lower_hook()}>
+      <Icon name={icons.anchor}/>"Lower hook"
     </button>
   </div>
 }

@@ -77,7 +77,7 @@ fn Echo.is_recorded(self) -> Bool {
     and (not @bounced_twice() or @blip.loudness >= quietest_double_bounce)
 }
 
-// Distance fades and smears a blip, and so does a second bounce, so neither is a sure sign.
+// Distance fades and smears a blip, and a second bounce does both much more.
 fn blip_of(route: Route, boat: Point) -> Blip {
   match route {
     :once(spot) =>

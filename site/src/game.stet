@@ -9,6 +9,7 @@ import ./survey
 
 // A ping is slowed down to last this long, so that its echoes can be told apart.
 pub const ping_time = 1500ms
+pub const lowering_time = 2s
 
 pub const shallowest_sight = 2 * meter
 pub const deepest_sight = 42 * meter
@@ -24,6 +25,9 @@ pub var hidden_voices: List<Material> = []
 
 // When the newest ping was sent, for as long as its wave is spreading.
 pub var pinged_at: MonotonicTime? = none
+
+// When the hook last started down, or back up.
+pub var hook_moved_at: MonotonicTime? = none
 
 pub live studied_ping = @hunt.log.get(@studied)
 pub live picked_id = @picked.map(echo => EchoId { ping: @studied, echo })
@@ -44,15 +48,19 @@ pub live sketches = [Material.mud, Material.stone].map(voice => sketch.of(@chart
 pub live arcs_in_sight =
   survey.ringing_through(@charted_arcs, Point { x: @position * meter, y: @sight_depth })
 
-pub live can_ping = @hunt.ping_refusal(@position) is none
+pub live is_lowering = lower_hook.running
+pub live can_ping = not @is_lowering and @hunt.ping_refusal(@position) is none
+pub live can_lower_hook = not @is_lowering and @hunt.hook_refusal(@position) is none
 
-// Rows as near to a place as the shores allow.
-pub fn row_to(meters: Int) { @position = meters.clamp(1, 99) }
+// Rows as near to a place as the shores allow. The boat stays put while its hook is going down.
+pub fn row_to(meters: Int) {
+  if not @is_lowering { @position = meters.clamp(1, 99) }
+}
 
 pub fn move_sight(depth: Int) { @sight_depth = depth.clamp(shallowest_sight, deepest_sight) }
 
 pub fn ping() {
-  if not @hunt.ping(@position) { return }
+  if @is_lowering or not @hunt.ping(@position) { return }
   study(@hunt.log.size - 1)
   spread_wave()
 }
@@ -63,6 +71,16 @@ action spread_wave() {
   @pinged_at = Clock.monotonic()
   await sleep(ping_time)
   @pinged_at = none
+}
+
+pub action lower_hook() {
+  skip if running
+
+  if @hunt.hook_refusal(@position) is not none { return }
+  @hook_moved_at = Clock.monotonic()
+  await sleep(lowering_time)
+  _ = @hunt.lower_hook(@position)
+  @hook_moved_at = Clock.monotonic()
 }
 
 pub fn study(index: Int) {

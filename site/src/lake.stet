@@ -1,6 +1,6 @@
 // A lake is a drowned village with a bell that can fairly be found.
 import random
-import ./boat { Position, afloat, can_hook, sounding }
+import ./boat { Position, afloat, bottom, can_hook, sounding }
 import ./buildings { bell_height }
 import ./echoes { Echo, listen }
 import ./geometry { Point, meter }
@@ -92,8 +92,7 @@ fn resting_place(scene: Scene, position: Position) -> Point? {
   for offset in -2..=2 {
     nearby = try Position.of(position + offset)
     depth = sounding(scene, nearby)
-    is_mud = scene.has(Spot { point: Point { x: nearby * meter, y: depth + 1 }, material: :mud })
-    if not is_mud or (depth - level).abs() > 70 * offset.abs() { return none }
+    if bottom(scene, nearby) != :mud or (depth - level).abs() > 70 * offset.abs() { return none }
   }
 
   // The bell settles until its downhill side is in the mud too.

@@ -7,6 +7,11 @@ test "every lake can be built, and its bell can be heard and hooked" {
   expect metal.count(part => part.kind == :vane) == vane_count(number)
   expect metal.filter(part => part.kind == :bell).map(part => part.outline[0]) == [lake.crown]
   expect sounding(lake.scene, lake.crown.x / meter) == lake.crown.y
+
+  // The page tells the player that within a meter is near enough.
+  for offset in -1..=1 {
+    expect can_hook(lake.scene, lake.crown.x / meter + offset, lake.crown)
+  }
 }
 
 test "the bell turns up all over the valley" {

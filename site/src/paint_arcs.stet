@@ -33,7 +33,7 @@ pub fn draw_arcs(pen: Pen, arcs: [Arc], studied: Int) {
 fn opacity_of(arc: Arc, is_studied: Bool) -> F64 {
   loudness = F64(arc.blip.loudness) / 100.0
   resting = if arc.blip.voice == :metal { 0.2 + 0.5 * loudness } else { 0.26 * loudness }
-  if is_studied { resting + 0.25 } else { resting }
+  if is_studied { resting + 0.17 } else { resting }
 }
 
 pub fn draw_picked(pen: Pen, center: Int, range: Int) {

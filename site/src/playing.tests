@@ -33,3 +33,11 @@ pub fn ping_from(tab: BrowserTab, positions: [Int]) {
 
   wait(2s)
 }
+
+pub fn hook_from(tab: BrowserTab, position: Int) {
+  tab.type("Boat", "{position}")
+  tab.click("Lower hook")
+  wait(2500ms)
+}
+
+pub fn advice(tab: BrowserTab) -> List<Text> { tab.texts(css("#advice > *")) }

@@ -1,15 +1,16 @@
 // One search of one lake: its log of pings, its hooks, and the echoes that the player discounts.
-import ./boat { Position, afloat, can_hook, sounding }
+import ./boat { Position, afloat, bottom, can_hook, sounding }
 import ./echoes { Echo, is_real, listen }
 import ./lake { Lake }
+import ./scene { Material }
 
 pub const ping_allowance = 16
 pub const hook_allowance = 3
 
 pub data Ping { position: Position, echoes: List<Echo> }
 
-// A hook that has been lowered, and the depth at which it stopped.
-pub data Cast { position: Position, depth: Int, has_bell: Bool }
+// A hook that has been lowered, the depth at which it stopped, and what stopped it.
+pub data Cast { position: Position, depth: Int, struck: Material, has_bell: Bool }
 
 // An index into the log, and one into that ping's echoes.
 pub data EchoId { ping: Int, echo: Int }
@@ -75,6 +76,20 @@ pub fn Search.ping(edit self, position: Position) -> Bool {
   true
 }
 
+// What a hook would do if it were lowered here.
+pub fn Search.cast_from(self, position: Position) -> Cast {
+  if can_hook(@lake.scene, position, @lake.crown) {
+    return Cast { position, depth: @lake.crown.y, struck: :metal, has_bell: true }
+  }
+
+  Cast {
+    position,
+    depth: sounding(@lake.scene, position),
+    struck: bottom(@lake.scene, position),
+    has_bell: false,
+  }
+}
+
 // Returns false if the hook is refused.
 pub fn Search.lower_hook(edit self, position: Position) -> Bool {
   claim result == ((old self).hook_refusal(position) is none)
@@ -85,9 +100,7 @@ pub fn Search.lower_hook(edit self, position: Position) -> Bool {
   claim if result and @outcome() == :raised { -100 <= position * 100 - @lake.crown.x <= 100 }
 
   if @hook_refusal(position) is not none { return false }
-  has_bell = can_hook(@lake.scene, position, @lake.crown)
-  depth = if has_bell { @lake.crown.y } else { sounding(@lake.scene, position) }
-  @casts.push(Cast { position, depth, has_bell })
+  @casts.push(@cast_from(position))
   true
 }
 

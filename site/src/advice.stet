@@ -1,0 +1,69 @@
+// What the page tells the player at each stage of a search.
+import ./geometry { meter }
+import ./search { Cast, Search }
+import ./wording
+
+pub data Advice { title: Text, detail: Text }
+
+pub fn on_search(hunt: Search) -> Advice {
+  match hunt.outcome() {
+    :raised => Advice {
+      title: "The bell is raised",
+      detail: "You found it {resting_place(hunt)}, with {hunt.log.size.with_noun("ping")} and {hunt.casts.size.with_noun("hook")}.",
+    }
+    :lost => Advice {
+      title: "The lake keeps its bell",
+      detail: "That was your last hook. The bell lies {resting_place(hunt)}.",
+    }
+    :searching => if hunt.casts.last() is some(cast) {
+      on_miss(cast)
+    } else {
+      on_pings(hunt.log.size, hunt.pings_left())
+    }
+  }
+}
+
+fn resting_place(hunt: Search) -> Text {
+  "{hunt.lake.crown.x / meter} m along and {wording.length(hunt.lake.crown.y)} down"
+}
+
+fn on_miss(cast: Cast) -> Advice {
+  (title, lesson) = match cast.struck {
+    :mud => ("Only mud", "It has to come within a meter of the bell.")
+    :stone => ("A scrape of stone", "The bell lies in the open, on the mud.")
+    :metal =>
+      ("A weathervane", "Vanes ring too, but they stand on roofs. The bell lies on the mud.")
+  }
+
+  Advice {
+    title,
+    detail: "Your hook at {cast.position} m stopped {wording.length(cast.depth)} down. {lesson}",
+  }
+}
+
+fn on_pings(sent: Int, left: Int) -> Advice {
+  (title, detail) = match sent {
+    0 => (
+      "Send a ping",
+      "Click or drag on the lake to row. Then press Ping, and listen to what comes back.",
+    )
+    1 => (
+      "Each echo is an arc",
+      "A delay says how far, but not which way. Row 10 or 20 m on, and ping again.",
+    )
+    2 => (
+      "Two arcs may cross by chance",
+      "Three seldom do. Ping from a third place, and roofs and slopes will start to show.",
+    )
+    _ if left == 0 => (
+      "That was your last ping",
+      "Put the sight where gold arcs meet just above the green mud, and lower the hook.",
+    )
+    else => (
+      "Follow the gold",
+      "Metal rings. Look for three gold arcs that meet just above the green mud, and click there. Over a roof, it's only a weathervane.",
+    )
+  }
+
+  Advice { title, detail }
+}

@@ -1,0 +1,19 @@
+// Says what has just happened, and what to try next.
+import ./advice { Advice }
+import ./game
+
+const waiting = Advice {
+  title: "The line pays out",
+  detail: "Down it goes, through the cold and the dark…",
+}
+
+pub view Guide() {
+  live said = if game.is_lowering { waiting } else { advice.on_search(game.hunt) }
+
+  <section class="panel" class.raised={game.hunt.outcome() == :raised}>
+    <div id="advice" role="status">
+      <h2>{@said.title}</h2>
+      <p>{@said.detail}</p>
+    </div>
+  </section>
+}

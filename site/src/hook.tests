@@ -1,0 +1,46 @@
+import test_tabs { css, wait }
+import ./playing { advice, hook_from, ink, open_game, ping_from, point_to }
+
+with test_tabs
+
+test "a hook within a meter of the bell hauls it up to the boat" {
+  tab = open_game()
+  ping_from(tab, [50, 62])
+  hook_from(tab, 57)
+  expect advice(tab)
+    == ["The bell is raised", "You found it 56 m along and 31.1 m down, with 2 pings and 1 hook."]
+  wait(5s)
+  expect ink(tab, "moving", 57.0, 4.0).a == 255 and ink(tab, "moving", 56.0, 32.3).a == 0
+  tab.type("Boat", "20")
+  expect tab.is_disabled("Ping") and tab.is_disabled("Lower hook")
+}
+
+test "each miss says what it struck, and the third ends the search" {
+  tab = open_game()
+  hook_from(tab, 86)
+  expect advice(tab)[0] == "A weathervane"
+  expect advice(tab)[1].starts_with("Your hook at 86 m stopped 15.2 m down.")
+  expect tab.is_disabled("Lower hook") and tab.texts(css("#hooks-left")) == ["2"]
+  expect ink(tab, "arcs", 86.0, 15.2).a == 255
+  hook_from(tab, 50)
+  expect advice(tab)[0] == "A scrape of stone"
+  hook_from(tab, 58)
+  expect advice(tab) == [
+    "The lake keeps its bell",
+    "That was your last hook. The bell lies 56 m along and 31.1 m down.",
+  ]
+  expect ink(tab, "moving", 56.0, 32.3).a == 255
+}
+
+test "the boat stays put, and the answer waits, while the hook is going down" {
+  tab = open_game()
+  tab.type("Boat", "40")
+  tab.double_click("Lower hook")
+  point_to(tab, 56.0, 31.0)
+  tab.pointer_down()
+  tab.pointer_up()
+  expect advice(tab)[0] == "The line pays out" and tab.is_disabled("Ping")
+  wait(5s)
+  expect advice(tab)[0] == "Only mud" and tab.texts(css("#hooks-left")) == ["2"]
+  expect tab.value("Boat") == "40"
+}

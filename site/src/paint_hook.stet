@@ -1,0 +1,58 @@
+// The hook, the marks that it leaves, and the bell.
+import browser
+import math { pi, tau }
+import ./paint { Pen, fill_disc, halo, in_meters, stroke_line }
+import ./search { Cast }
+import ./voices { tint }
+
+pub fn draw_hook(pen: Pen, x: F64, depth: F64) {
+  stroke_line(pen, "#d9c39a", 0.12, [(x, 0.0), (x, max(depth - 1.4, 0.0))])
+  stroke_line(pen, "#e6eef2", 0.2, [(x, depth - 1.4), (x, depth - 0.5)])
+  for side in [-0.5, 0.5] {
+    pen.begin_path()
+    pen.arc(x + side, depth - 0.5, 0.5, 0, pi)
+    pen.stroke()
+  }
+}
+
+// A miss is still a sounding, so it stays on the chart in the color of what it struck.
+pub fn draw_misses(pen: Pen, casts: [Cast]) {
+  for cast in casts {
+    if cast.has_bell { continue }
+    (x, y) = (F64(cast.position), in_meters(cast.depth))
+    stroke_line(pen, "rgb(217 195 154 / 0.35)", 0.1, [(x, 0.0), (x, y)])
+    for slant in [-0.7, 0.7] {
+      stroke_line(pen, "rgb({tint(cast.struck)})", 0.3, [
+        (x - 0.7, y - slant),
+        (x + 0.7, y + slant),
+      ])
+    }
+  }
+}
+
+// The bell hangs from its crown, which is at x and y.
+pub fn draw_bell(pen: Pen, x: F64, y: F64, swing: F64) {
+  halo(pen, x, y + 1.0, 7.0, tint(:metal), 0.55)
+  pen.save()
+  pen.translate(x, y)
+  pen.rotate(swing)
+  pen.fill_style = "#8a5a1c"
+  fill_disc(pen, swing, 2.05, 0.24)
+
+  bronze = pen.create_linear_gradient(-1.1, 0, 1.1, 0)
+  for (stop, color) in [(0.0, "#b9791f"), (0.35, "#ffe9a3"), (1.0, "#a36617")] {
+    bronze.add_color_stop(stop, color)
+  }
+
+  pen.fill_style = bronze
+  pen.begin_path()
+  pen.move_to(-1.1, 2.0)
+  pen.bezier_curve_to(-0.4, 1.3, -0.85, 0.25, 0, 0.25)
+  pen.bezier_curve_to(0.85, 0.25, 0.4, 1.3, 1.1, 2.0)
+  pen.fill()
+  stroke_line(pen, "#ffe09a", 0.14, [(-1.08, 1.97), (1.08, 1.97)])
+  pen.begin_path()
+  pen.arc(0, 0.12, 0.17, 0, tau)
+  pen.stroke()
+  pen.restore()
+}
