@@ -23,6 +23,11 @@ pub fn on_search(hunt: Search) -> Advice {
   }
 }
 
+pub fn on_discounts(hunt: Search) -> Text {
+  ghosts = hunt.discounted.count(id => hunt.echo(id) is some(echo) and echo.bounced_twice())
+  "You discounted {hunt.discounted.size.with_noun("echo", "echoes")}, of which {ghosts} had bounced twice."
+}
+
 fn resting_place(hunt: Search) -> Text {
   "{hunt.lake.crown.x / meter} m along and {wording.length(hunt.lake.crown.y)} down"
 }

@@ -14,3 +14,8 @@ canvas { position: absolute; inset: 0; width: 100%; height: 100%; }
 .across, .down { position: absolute; font-size: 0.68rem; line-height: 1; color: #86a6b6; pointer-events: none; }
 .across { bottom: 0.3rem; translate: -50% 0; }
 .down { left: 0.4rem; translate: 0 -120%; }
+
+#valley { animation: surface 2.5s; }
+#arcs.faded { opacity: 0.3; transition: opacity 2.5s; }
+
+@keyframes surface { from { opacity: 0; } }

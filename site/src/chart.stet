@@ -7,6 +7,7 @@ import ./paint_arcs
 import ./paint_hook
 import ./paint_scenery
 import ./paint_sketch
+import ./paint_valley
 
 pub view Chart() {
   var is_dragging = false
@@ -38,7 +39,15 @@ pub view Chart() {
       height="1040"
       on.mount={paint_scenery.draw(fresh_pen(element) else return)}
     ></canvas>
-    <canvas id="arcs" width="2000" height="1040"></canvas>
+    if game.is_over {
+      <canvas
+        id="valley"
+        width="2000"
+        height="1040"
+        on.mount={paint_valley.draw(fresh_pen(element) else return, game.hunt.lake.scene)}
+      ></canvas>
+    }
+    <canvas id="arcs" class.faded={game.is_over} width="2000" height="1040"></canvas>
     <canvas
       id="moving"
       width="2000"

@@ -48,6 +48,7 @@ pub live sketches = [Material.mud, Material.stone].map(voice => sketch.of(@chart
 pub live arcs_in_sight =
   survey.ringing_through(@charted_arcs, Point { x: @position * meter, y: @sight_depth })
 
+pub live is_over = @hunt.outcome() != :searching
 pub live is_lowering = lower_hook.running
 pub live can_ping = not @is_lowering and @hunt.ping_refusal(@position) is none
 pub live can_lower_hook = not @is_lowering and @hunt.hook_refusal(@position) is none
@@ -101,7 +102,10 @@ pub fn step_echo(step: Int) {
   @picked = (from + step).floor_mod(count)
 }
 
-pub fn toggle_discount() { @hunt.toggle_discount(@picked_id else return) }
+// Once the answers are on show, it's too late to change one's mind.
+pub fn toggle_discount() {
+  if not @is_over { @hunt.toggle_discount(@picked_id else return) }
+}
 
 pub fn show_voice(voice: Material, is_shown: Bool) {
   @hidden_voices.retain(other => other != voice)

@@ -15,5 +15,8 @@ pub view Guide() {
       <h2>{@said.title}</h2>
       <p>{@said.detail}</p>
     </div>
+    if game.is_over and not game.hunt.discounted.is_empty() {
+      <p>{advice.on_discounts(game.hunt)}</p>
+    }
   </section>
 }

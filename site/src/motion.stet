@@ -57,6 +57,7 @@ fn draw_picked_echo(pen: Pen) {
   ping = game.studied_ping else return
   echo = game.picked_echo else return
   paint_arcs.draw_picked(pen, ping.position, echo.blip.range)
+  if game.is_over { paint_arcs.draw_route(pen, ping.position, echo.route) }
 }
 
 // Draws what hangs under the boat, which is the hook, the sight or the bell.

@@ -1,8 +1,10 @@
 // Echoes as they appear on the chart.
 import browser
 import math { pi }
+import ./boat { Position, afloat }
 import ./echoes { longest_range }
-import ./paint { Pen, fill_shape, in_meters }
+import ./paint { Pen, fill_shape, halo, in_meters, place, stroke_line }
+import ./routes { Route }
 import ./search { Ping }
 import ./survey { Arc }
 import ./voices { tint }
@@ -40,6 +42,13 @@ pub fn draw_picked(pen: Pen, center: Int, range: Int) {
   pen.set_line_dash([0.9, 0.5])
   stroke_half_circle(pen, F64(center), in_meters(range), "#ffffff", 0.18)
   pen.set_line_dash(List<F64>())
+}
+
+// The path that an echo really took, from the boat and back.
+pub fn draw_route(pen: Pen, position: Position, route: Route) {
+  (start, bounces) = (place(afloat(position)), route.bounces().map(place))
+  stroke_line(pen, "#fff3cf", 0.22, [start] + bounces + [start])
+  for (x, y) in bounces { halo(pen, x, y, 1.8, "255 255 255", 1.0) }
 }
 
 // A ping's wave spreads from the boat, and leaves each arc behind as it passes.

@@ -41,3 +41,10 @@ pub fn hook_from(tab: BrowserTab, position: Int) {
 }
 
 pub fn advice(tab: BrowserTab) -> List<Text> { tab.texts(css("#advice > *")) }
+
+// Clicks on the trace's line for metal, at a range in centimeters.
+pub fn pick_ring(tab: BrowserTab, range: F64) {
+  tab.point_at(css("svg.voice-metal"), range, 80.0)
+  tab.pointer_down()
+  tab.pointer_up()
+}

@@ -37,6 +37,9 @@ view Picker() {
   <p id="picked" aria-live="polite">
     if game.picked_echo is some(echo) {
       "{wording.blip(echo.blip)}"
+      if game.is_over { " {wording.route(echo.route)}" }
+    } else if game.is_over {
+      "Pick a blip to see the path that it really took."
     } else {
       "Pick a blip. A low, wide one may have bounced twice."
     }
@@ -50,7 +53,7 @@ view Picker() {
     </button>
     <button
       class="small discount"
-      disabled={game.picked_echo is none}
+      disabled={game.picked_echo is none or game.is_over}
       on.click={game.toggle_discount()}
     >
       if @is_discounted { "Restore" } else { "Discount" }

@@ -1,13 +1,7 @@
-import test_tabs { BrowserTab, css, wait }
-import ./playing { ink, open_game, ping_from }
+import test_tabs { css }
+import ./playing { ink, open_game, pick_ring, ping_from }
 
 with test_tabs
-
-fn pick_ring(tab: BrowserTab, range: F64) {
-  tab.point_at(css("svg.voice-metal"), range, 80.0)
-  tab.pointer_down()
-  tab.pointer_up()
-}
 
 test "picking a blip gives its delay and its distance" {
   tab = open_game()

@@ -5,6 +5,13 @@ import ./scene { Face, Scene, Spot }
 
 pub type Route = once(Spot) | twice(Spot, Spot)
 
+pub fn Route.bounces(self) -> List<Point> {
+  match self {
+    :once(spot) => [spot.point]
+    :twice(first, second) => [first.point, second.point]
+  }
+}
+
 // A mirror image may be outside the lake, and needn't be on a whole centimeter.
 data Image { x: F64, y: F64 }
 

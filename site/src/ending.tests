@@ -1,0 +1,38 @@
+import test_tabs { css, wait }
+import ./playing { hook_from, ink, open_game, pick_ring, ping_from }
+
+with test_tabs
+
+test "the valley is drawn only once the search is over" {
+  tab = open_game()
+  hook_from(tab, 20)
+  expect tab.count(css("#valley")) == 0
+  hook_from(tab, 56)
+
+  // The ridge of a red roof is 24.2 m down.
+  roof = ink(tab, "valley", 50.0, 24.6)
+  expect roof.a == 255 and roof.r > roof.b
+  expect ink(tab, "valley", 50.0, 23.8).a < 255
+}
+
+test "at the end, an echo shows its real path, and the discounts are marked" {
+  tab = open_game()
+  ping_from(tab, [50])
+
+  // The first is the bell's ghost, and the second came straight from the vane.
+  for range in [3280.0, 3900.0] {
+    pick_ring(tab, range)
+    tab.click("Discount")
+  }
+
+  wait(1s)
+  expect ink(tab, "moving", 68.0, 7.6).a == 0
+  hook_from(tab, 56)
+  expect ink(tab, "moving", 68.0, 7.6).a > 200
+  expect tab.is_visible("You discounted 2 echoes, of which 1 had bounced twice.")
+  expect tab.is_disabled("Restore")
+  expect tab.texts(css("#picked"))
+    == ["Metal, after 52.1 ms, so 39.1 m away. It came straight back."]
+  pick_ring(tab, 3280.0)
+  expect tab.has_text(css("#picked"), "It bounced twice, off metal and mud.")
+}
