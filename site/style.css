@@ -28,6 +28,8 @@ h1, h2 { margin: 0; font-weight: 500; color: #f6e7c6; }
 h1 { font-size: 1.7rem; }
 h2 { font-size: 1.15rem; }
 
+#tally { margin: 0 auto 0 0; font-size: 0.9rem; color: var(--muted-foreground); }
+
 .water, aside { display: grid; grid-template-columns: minmax(0, 1fr); gap: 0.7rem; }
 .panel { display: grid; gap: 0.5rem; padding: 0.7rem 0.9rem; border: 1px solid var(--line); border-radius: 10px; background: var(--panel); }
 

@@ -1,6 +1,8 @@
 import ./chart { Chart }
 import ./controls { Controls }
+import ./game
 import ./guide { Guide }
+import ./lake
 import ./logbook { Logbook }
 import ./readings { Readings }
 import ./recorder { Recorder }
@@ -9,6 +11,7 @@ view Page() {
   <main class="dark">
     <header>
       <h1>"The Bell Under the Lake"</h1>
+      <Tally/>
     </header>
     <div class="water">
       <Chart/>
@@ -21,4 +24,11 @@ view Page() {
       <Logbook/>
     </aside>
   </main>
+}
+
+view Tally() {
+  number = game.hunt.lake.number
+  vanes = lake.vane_count(number).with_noun("weathervane")
+
+  <p id="tally">"Lake {number} · {vanes} · {Int(game.bells_raised).with_noun("bell")} raised"</p>
 }

@@ -1,11 +1,12 @@
 // The state of the page, and everything that the player can do to it.
+import storage
 import ./boat { Position }
 import ./geometry { Point, meter }
-import ./lake { Lake }
-import ./search { EchoId, Search }
+import ./search { EchoId }
 import ./scene { Material }
 import ./sketch
 import ./survey
+import ./voyage { Voyage }
 
 // A ping is slowed down to last this long, so that its echoes can be told apart.
 pub const ping_time = 1500ms
@@ -14,12 +15,15 @@ pub const lowering_time = 2s
 pub const shallowest_sight = 2 * meter
 pub const deepest_sight = 42 * meter
 
-pub var hunt = Search(Lake(1))
+live saved = storage.slot("voyage", Voyage {}, on.outside_change: follow_other_tab())
+
+pub var hunt = @saved.value.replay()
+var earlier_bells = @saved.value.earlier_bells
 pub var position: Position = 30
 pub var sight_depth = 15 * meter
 
 // The place in the log of the ping whose trace is shown, and which of its echoes is picked out.
-pub var studied = 0
+pub var studied = @hunt.log.size - 1
 pub var picked: Int? = none
 pub var hidden_voices: List<Material> = []
 
@@ -48,6 +52,7 @@ pub live sketches = [Material.mud, Material.stone].map(voice => sketch.of(@chart
 pub live arcs_in_sight =
   survey.ringing_through(@charted_arcs, Point { x: @position * meter, y: @sight_depth })
 
+pub live bells_raised = voyage.bells_raised(@hunt, @earlier_bells)
 pub live is_over = @hunt.outcome() != :searching
 pub live is_lowering = lower_hook.running
 pub live can_ping = not @is_lowering and @hunt.ping_refusal(@position) is none
@@ -64,6 +69,7 @@ pub fn ping() {
   if @is_lowering or not @hunt.ping(@position) { return }
   study(@hunt.log.size - 1)
   spread_wave()
+  save()
 }
 
 action spread_wave() {
@@ -82,6 +88,7 @@ pub action lower_hook() {
   await sleep(lowering_time)
   _ = @hunt.lower_hook(@position)
   @hook_moved_at = Clock.monotonic()
+  save()
 }
 
 pub fn study(index: Int) {
@@ -104,10 +111,31 @@ pub fn step_echo(step: Int) {
 
 // Once the answers are on show, it's too late to change one's mind.
 pub fn toggle_discount() {
-  if not @is_over { @hunt.toggle_discount(@picked_id else return) }
+  if @is_over { return }
+  @hunt.toggle_discount(@picked_id else return)
+  save()
 }
 
 pub fn show_voice(voice: Material, is_shown: Bool) {
   @hidden_voices.retain(other => other != voice)
   if not is_shown { @hidden_voices.push(voice) }
+}
+
+pub fn next_lake() {
+  if not @is_over { return }
+  resume(voyage.after(@hunt, @earlier_bells))
+  save()
+}
+
+fn save() { @saved.set(voyage.record(@hunt, @earlier_bells)) }
+
+fn follow_other_tab() { resume(@saved.value) }
+
+fn resume(kept: Voyage) {
+  // A hook that's on its way down mustn't land in a different lake.
+  if kept.lake != @hunt.lake.number { lower_hook.stop() }
+  @hunt = kept.replay()
+  @earlier_bells = kept.earlier_bells
+  @pinged_at = none
+  study(@hunt.log.size - 1)
 }

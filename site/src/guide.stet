@@ -18,5 +18,8 @@ pub view Guide() {
     if game.is_over and not game.hunt.discounted.is_empty() {
       <p>{advice.on_discounts(game.hunt)}</p>
     }
+    if game.is_over {
+      <button class="primary" on.click={game.next_lake()}>"Next lake"</button>
+    }
   </section>
 }

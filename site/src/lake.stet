@@ -17,6 +17,7 @@ const listening_gap = 8
 const sunk = 10
 
 pub type Lake {
+  pub readonly number: LakeNumber,
   pub readonly scene: Scene,
   pub readonly crown: Point,
   hooked_from: Position,
@@ -58,13 +59,13 @@ pub fn Lake.new(number: LakeNumber) -> Lake {
     var places = List.filled_by(85, i => i + 8)
     rng.shuffle(edit places)
     for position in places {
-      if with_bell_under(scene, position) is some(lake) { return lake }
+      if with_bell_under(number, scene, position) is some(lake) { return lake }
     }
   }
 }
 
 // Sets the bell on the ground under a position, unless that's no fair place for it.
-fn with_bell_under(empty: Scene, position: Position) -> Lake? {
+fn with_bell_under(number: LakeNumber, empty: Scene, position: Position) -> Lake? {
   crown = try resting_place(empty, position)
   var scene = empty
   buildings.add_bell(edit scene, crown)
@@ -72,7 +73,7 @@ fn with_bell_under(empty: Scene, position: Position) -> Lake? {
   west = try next_listener(scene, crown, 1)
   middle = try next_listener(scene, crown, west + listening_gap)
   east = try next_listener(scene, crown, middle + listening_gap)
-  Lake { scene, crown, hooked_from: position, heard_from: Posts { west, middle, east } }
+  Lake { number, scene, crown, hooked_from: position, heard_from: Posts { west, middle, east } }
 }
 
 fn next_listener(scene: Scene, crown: Point, from: Int) -> Position? {

@@ -20,8 +20,8 @@ test "the bell turns up all over the valley" {
 }
 
 test "the bell stands on open mud, and never on a roof" {
-  expect with_bell_under(lone_house(), 20)?.crown == Point { x: 2000, y: 2810 }
-  expect with_bell_under(lone_house(), each(44..=56)) is none
+  expect with_bell_under(1, lone_house(), 20)?.crown == Point { x: 2000, y: 2810 }
+  expect with_bell_under(1, lone_house(), each(44..=56)) is none
 }
 
 test "the bell isn't put down a shaft, where only the positions overhead would hear it" {
@@ -31,5 +31,5 @@ test "the bell isn't put down a shaft, where only the positions overhead would h
   }
 
   expect resting_place(scene, 50) is not none
-  expect with_bell_under(scene, 50) is none
+  expect with_bell_under(1, scene, 50) is none
 }

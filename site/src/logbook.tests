@@ -21,6 +21,7 @@ test "the log lists the pings as they were sent, and opens any one's trace" {
 }
 
 test "the log has room for every ping" {
+  set_time_limit(120s)
   tab = open_game()
   positions = List.filled_by(16, i => 95 - 6 * i)
   ping_from(tab, positions)

@@ -1,11 +1,18 @@
 // One search of one lake: its log of pings, its hooks, and the echoes that the player discounts.
+import json { Json }
 import ./boat { Position, afloat, bottom, can_hook, sounding }
 import ./echoes { Echo, is_real, listen }
-import ./lake { Lake }
+import ./lake { Lake, LakeNumber }
 import ./scene { Material }
 
-pub const ping_allowance = 16
 pub const hook_allowance = 3
+
+table ping_allowance(number: LakeNumber) -> Int {
+  1     => 16
+  2..=3 => 12
+  4..=6 => 9
+  else  => 7
+}
 
 pub data Ping { position: Position, echoes: List<Echo> }
 
@@ -14,6 +21,7 @@ pub data Cast { position: Position, depth: Int, struck: Material, has_bell: Bool
 
 // An index into the log, and one into that ping's echoes.
 pub data EchoId { ping: Int, echo: Int }
+pub EchoId is Json
 
 pub type Outcome = searching | raised | lost
 pub type Refusal = over | none_left | done_here
@@ -32,11 +40,11 @@ pub type Search {
   claim every cast in @casts {
     cast.has_bell == can_hook(@lake.scene, cast.position, @lake.crown)
   }
-  claim @log.size <= ping_allowance and @casts.size <= hook_allowance
+  claim @log.size <= ping_allowance(@lake.number) and @casts.size <= hook_allowance
 
 pub fn Search.new(take lake: Lake) -> Search { Search { lake } }
 
-pub fn Search.pings_left(self) -> Int { ping_allowance - @log.size }
+pub fn Search.pings_left(self) -> Int { ping_allowance(@lake.number) - @log.size }
 pub fn Search.hooks_left(self) -> Int { hook_allowance - @casts.size }
 
 pub fn Search.outcome(self) -> Outcome {

@@ -14,8 +14,9 @@ test "the log has each new position in the order that it was pinged" (positions:
 }
 
 test "the hooks can still be used once the pings have run out" {
-  var search = Search(Lake(2))
-  for position in 1..=16 { expect search.ping(position) }
+  (number, allowance) = each((1, 16), (2, 12), (6, 9), (7, 7))
+  var search = Search(Lake(number))
+  for position in 1..=allowance { expect search.ping(position) }
   expect search.ping_refusal(50) == :none_left
   expect search.lower_hook(over_the_bell(search) + 1)
   expect search.outcome() == :raised

@@ -1,0 +1,56 @@
+import test_tabs { css, open_blank_tab, wait }
+import ./playing { advice, hook_from, ink, open_game, ping_from }
+
+with test_tabs
+
+const places = css(".logbook td:nth-child(2)")
+
+test "the next lake starts with a clean chart, fewer pings and the bell counted" {
+  tab = open_game()
+  expect tab.texts(css("#tally")) == ["Lake 1 · 1 weathervane · 0 bells raised"]
+  ping_from(tab, [50])
+  expect not tab.is_visible("Next lake")
+  hook_from(tab, 56)
+  tab.click("Next lake")
+  expect tab.texts(css("#tally")) == ["Lake 2 · 2 weathervanes · 1 bell raised"]
+  expect tab.texts(css("dd")) == ["12", "3", "0 pings"] and tab.is_visible("No pings yet.")
+  expect tab.count(css("#valley")) == 0 and ink(tab, "arcs", 50.0, 24.2).a == 0
+}
+
+test "a bell that's lost isn't counted" {
+  tab = open_game()
+  for position in [5, 6, 7] { hook_from(tab, position) }
+  tab.click("Next lake")
+  expect tab.texts(css("#tally")) == ["Lake 2 · 2 weathervanes · 0 bells raised"]
+}
+
+test "a reload keeps the log, the discounts and the hooks" {
+  tab = open_game()
+  ping_from(tab, [62, 30])
+  tab.click("Later echo")
+  tab.click("Discount")
+  tab.reload()
+  expect tab.texts(places) == ["62 m", "30 m"] and tab.count(css("path.discounted")) == 1
+  hook_from(tab, 86)
+  tab.reload()
+  expect advice(tab)[0] == "A weathervane" and ink(tab, "arcs", 86.0, 15.2).a == 255
+}
+
+test "two tabs add to the same log, even while one has its hook going down" {
+  (first, second) = (open_game(), open_game())
+  ping_from(first, [62])
+  first.click("Lower hook")
+  ping_from(second, [20])
+  wait(1s)
+  for tab in [first, second] {
+    expect tab.texts(places) == ["62 m", "20 m"] and tab.texts(css("#hooks-left")) == ["2"]
+    expect advice(tab)[1].starts_with("Your hook at 62 m")
+  }
+}
+
+test "a save that can't be read starts a new voyage" {
+  tab = open_blank_tab()
+  tab.store(:local, "voyage", `{"lake": 9999, "pings": [500]}`)
+  tab.visit("/")
+  expect tab.has_text(css("#tally"), "Lake 1 ") and tab.is_visible("No pings yet.")
+}

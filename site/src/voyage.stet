@@ -1,0 +1,49 @@
+// What's kept between visits. Only the player's moves are saved, and they're played again to
+// restore a search, so a damaged save can't put a false echo in the log.
+import json { Json }
+import ./boat { Position }
+import ./lake { Lake, LakeNumber, lake_count }
+import ./search { EchoId, Search }
+
+pub data Voyage {
+  lake: LakeNumber = 1,
+  // How many bells were raised before this lake.
+  earlier_bells: u32 = 0,
+  pings: List<Position> = [],
+  hooks: List<Position> = [],
+  discounted: List<EchoId> = [],
+}
+
+pub Voyage is Json
+
+pub fn record(hunt: Search, earlier_bells: u32) -> Voyage {
+  Voyage {
+    lake: hunt.lake.number,
+    earlier_bells,
+    pings: hunt.log.map(ping => ping.position),
+    hooks: hunt.casts.map(cast => cast.position),
+    discounted: hunt.discounted,
+  }
+}
+
+// The hooks go last, since one of them may end the search.
+pub fn Voyage.replay(self) -> Search {
+  var hunt = Search(Lake(@lake))
+  for position in @pings { _ = hunt.ping(position) }
+  for id in @discounted { hunt.toggle_discount(id) }
+  for position in @hooks { _ = hunt.lower_hook(position) }
+
+  hunt
+}
+
+// After the last lake comes the first again.
+pub fn after(hunt: Search, earlier_bells: u32) -> Voyage {
+  Voyage {
+    lake: hunt.lake.number % lake_count + 1,
+    earlier_bells: bells_raised(hunt, earlier_bells),
+  }
+}
+
+pub fn bells_raised(hunt: Search, earlier_bells: u32) -> u32 {
+  if hunt.outcome() == :raised { earlier_bells.saturating_add(1) } else { earlier_bells }
+}
