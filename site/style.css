@@ -38,6 +38,11 @@ h2 { font-size: 1.15rem; }
 .logbook tr { --row-background: var(--panel); }
 .logbook tr:has([aria-current="true"]) { --row-background: #1b3a50; }
 
+dialog.help { width: min(40rem, 100vw - 1.5rem); max-width: none; background: var(--panel); border: 1px solid var(--line); }
+.help h2 { font-size: 1.4rem; outline: none; }
+.help ol { display: grid; gap: 0.5rem; margin-block: 0.8rem; padding-inline-start: 1.3rem; }
+.help strong { color: var(--gold); }
+
 @media (max-width: 60rem) {
   main { grid-template-columns: minmax(0, 1fr); padding-inline: 0.6rem; }
 }

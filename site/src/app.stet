@@ -2,16 +2,19 @@ import ./chart { Chart }
 import ./controls { Controls }
 import ./game
 import ./guide { Guide }
+import ./help { Help }
+import ./keys
 import ./lake
 import ./logbook { Logbook }
 import ./readings { Readings }
 import ./recorder { Recorder }
 
 view Page() {
-  <main class="dark">
+  <main class="dark" on.keydown={keys.press(event)}>
     <header>
       <h1>"The Bell Under the Lake"</h1>
       <Tally/>
+      <Help/>
     </header>
     <div class="water">
       <Chart/>

@@ -1,6 +1,7 @@
 // The controls under the chart.
 import icons { Icon }
 import ./game
+import ./keys
 import ./wording
 
 pub view Controls() {
@@ -14,6 +15,7 @@ pub view Controls() {
         max="99"
         disabled={game.is_lowering}
         value={game.position}
+        on.keydown={keys.keep_arrows(event)}
         on.input={game.row_to(value)}
       />
     </label>
@@ -27,6 +29,7 @@ pub view Controls() {
         max={game.deepest_sight}
         step="10"
         value={game.sight_depth}
+        on.keydown={keys.keep_arrows(event)}
         on.input={game.move_sight(value)}
       />
     </label>

@@ -1,0 +1,39 @@
+// The keyboard's shortcuts.
+import widgets/shortcuts { Command }
+import ./game
+import ./help
+
+pub type Move = row(Int) | sight(Int) | ping | hook | step_echo(Int) | discount | help
+
+pub const commands: List<Command<Move>> = [
+  Command { id: :row(-1), label: "Row west", keys: "left" },
+  Command { id: :row(1), label: "Row east", keys: "right" },
+  Command { id: :sight(-50), label: "Raise the sight", keys: "up" },
+  Command { id: :sight(50), label: "Lower the sight", keys: "down" },
+  Command { id: :ping, label: "Ping", keys: "p" },
+  Command { id: :hook, label: "Lower the hook", keys: "h" },
+  Command { id: :step_echo(-1), label: "Pick an earlier echo", keys: "," },
+  Command { id: :step_echo(1), label: "Pick a later echo", keys: "." },
+  Command { id: :discount, label: "Discount or restore it", keys: "d" },
+  Command { id: :help, label: "Show this help", keys: "?" },
+]
+
+var listener = shortcuts.Listener()
+
+pub fn press(event: KeyEvent) {
+  move = @listener.press(event, commands) else return
+  match move {
+    :row(meters) => game.row_to(game.position + meters)
+    :sight(drop) => game.move_sight(game.sight_depth + drop)
+    :ping => game.ping()
+    :hook => game.lower_hook()
+    :step_echo(step) => game.step_echo(step)
+    :discount => game.toggle_discount()
+    :help => help.open()
+  }
+}
+
+// A slider that has the focus keeps the arrow keys for itself.
+pub fn keep_arrows(event: KeyEvent) {
+  if event.key.starts_with("Arrow") { event.stop_propagation() }
+}
