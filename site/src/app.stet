@@ -8,13 +8,14 @@ import ./lake
 import ./logbook { Logbook }
 import ./readings { Readings }
 import ./recorder { Recorder }
+import ./sounds { SoundSwitch }
 
 view Page() {
   <main class="dark" on.keydown={keys.press(event)}>
     <header>
       <h1>"The Bell Under the Lake"</h1>
       <Tally/>
-      <Help/>
+      <div class="row"><SoundSwitch/><Help/></div>
     </header>
     <div class="water">
       <Chart/>

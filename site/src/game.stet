@@ -5,6 +5,7 @@ import ./geometry { Point, meter }
 import ./search { EchoId }
 import ./scene { Material }
 import ./sketch
+import ./sounds
 import ./survey
 import ./voyage { Voyage }
 
@@ -68,6 +69,7 @@ pub fn move_sight(depth: Int) { @sight_depth = depth.clamp(shallowest_sight, dee
 pub fn ping() {
   if @is_lowering or not @hunt.ping(@position) { return }
   study(@hunt.log.size - 1)
+  sounds.ping(@hunt.log[@studied].echoes, ping_time)
   spread_wave()
   save()
 }
@@ -86,7 +88,9 @@ pub action lower_hook() {
   if @hunt.hook_refusal(@position) is not none { return }
   @hook_moved_at = Clock.monotonic()
   await sleep(lowering_time)
-  _ = @hunt.lower_hook(@position)
+  if not @hunt.lower_hook(@position) { return }
+  cast = @hunt.cast_from(@position)
+  if cast.has_bell { sounds.toll() } else { sounds.knock(cast.struck, 0.25) }
   @hook_moved_at = Clock.monotonic()
   save()
 }
