@@ -19,3 +19,14 @@ canvas { position: absolute; inset: 0; width: 100%; height: 100%; }
 #arcs.faded { opacity: 0.3; transition: opacity 2.5s; }
 
 @keyframes surface { from { opacity: 0; } }
+
+.tale {
+  position: absolute;
+  inset: 58% 14% auto;
+  margin: 0;
+  font: italic clamp(0.85rem, 2vw, 1.6rem) / 1.45 var(--font-heading);
+  color: #a9c8d4;
+  text-align: center;
+  text-wrap: balance;
+  pointer-events: none;
+}

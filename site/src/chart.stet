@@ -55,7 +55,14 @@ pub view Chart() {
       on.mount={await motion.animate(element)}
     ></canvas>
     <Rulers/>
+    if game.hunt.log.is_empty() and game.hunt.casts.is_empty() and not game.is_lowering { <Tale/> }
   </div>
+}
+
+view Tale() {
+  <p class="tale">
+    "When they flooded the valley, the church bell was left behind. " "On still nights, it answers."
+  </p>
 }
 
 // These are markup, so that they stay legible when the chart is small.

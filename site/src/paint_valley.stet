@@ -23,8 +23,11 @@ pub fn draw(pen: Pen, scene: Scene) {
       :bridge => draw_plain(pen, part.outline, "#8399a0")
       :vane => draw_plain(pen, part.outline, "#e2b659")
 
-      // The ground is drawn in one piece, and the bell is drawn wherever it's been hauled to.
-      :ground | :bell => continue
+      // This marks the bell's place once it's been hauled away.
+      :bell => draw_plain(pen, part.outline, "rgb(255 205 95 / 0.4)")
+
+      // The ground is drawn below, in one piece.
+      :ground => continue
     }
   }
 
