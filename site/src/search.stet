@@ -76,8 +76,13 @@ pub fn Search.ping(edit self, position: Position) -> Bool {
 
   claim every i, earlier in old @log { @log[i] == earlier }
 
+  // A ping from a new place is never refused while the search is on and has pings left.
+  spec is_new = every earlier in old @log { earlier.position != position }
+  spec is_on = old @casts.size < 3 and every cast in old @casts { not cast.has_bell }
+  claim if is_new and is_on and (old self).pings_left() > 0 { result }
+
   // Pressing twice never wastes a ping.
-  claim if (old @log).any(earlier => earlier.position == position) { not result }
+  claim if not is_new { not result }
 
   if @ping_refusal(position) is not none { return false }
   @log.push(Ping { position, echoes: listen(@lake.scene, afloat(position)) })
