@@ -16,7 +16,7 @@ html, body, main { background: var(--night); }
 /* The chart is as wide as it can be while its controls and the trace still fit under it. */
 main {
   display: grid;
-  grid-template-columns: minmax(0, max(42rem, (100dvh - 19.5rem) * 100 / 52)) 19.5rem;
+  grid-template-columns: minmax(0, max(42rem, (100dvh - 18.5rem) * 100 / 52)) 19.5rem;
   gap: 0.7rem 1.25rem;
   justify-content: center;
   align-items: start;
@@ -24,9 +24,9 @@ main {
 }
 
 main > header { grid-column: 1 / -1; display: flex; flex-wrap: wrap; align-items: center; gap: 0.25rem 1rem; }
-h1, h2 { margin: 0; font-weight: 500; color: #f6e7c6; }
+h1, h2 { margin: 0; font-family: var(--font-heading); font-weight: 500; color: #f6e7c6; }
 h1 { font-size: 1.7rem; }
-h2 { font-size: 1.15rem; }
+h2 { font-size: 1.25rem; }
 
 #tally { margin: 0 auto 0 0; font-size: 0.9rem; color: var(--muted-foreground); }
 
@@ -41,8 +41,14 @@ h2 { font-size: 1.15rem; }
 dialog.help { width: min(40rem, 100vw - 1.5rem); max-width: none; background: var(--panel); border: 1px solid var(--line); }
 .help h2 { font-size: 1.4rem; outline: none; }
 .help ol { display: grid; gap: 0.5rem; margin-block: 0.8rem; padding-inline-start: 1.3rem; }
+.help dl.shortcuts { columns: 2; column-gap: 2rem; margin-bottom: 0.8rem; }
+.help dl.shortcuts > div { break-inside: avoid; }
 .help strong { color: var(--gold); }
 
 @media (max-width: 60rem) {
   main { grid-template-columns: minmax(0, 1fr); padding-inline: 0.6rem; }
+
+  /* In one column, the advice and the readings come straight after the controls. */
+  .water, aside { display: contents; }
+  [aria-label="Trace"], .logbook { order: 1; }
 }

@@ -41,9 +41,9 @@ test "an echo is drawn as an arc round the place that was pinged, in the color o
 test "a place can't be pinged twice" {
   tab = open_game()
   ping_from(tab, [50])
-  expect tab.is_disabled("Ping")
+  expect tab.is_disabled("Ping") and tab.is_visible(", pinged")
   tab.type("Boat", "51")
-  expect tab.is_enabled("Ping")
+  expect tab.is_enabled("Ping") and not tab.is_visible(", pinged")
 }
 
 test "a ridge is marked once three pings agree on it" {

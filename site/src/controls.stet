@@ -7,7 +7,10 @@ import ./wording
 pub view Controls() {
   <div class="controls">
     <label>
-      <span>"Boat " <output>"{game.position} m along"</output></span>
+      <span>
+        "Boat " <output>"{game.position} m along"</output>
+        if game.hunt.ping_refusal(game.position) == :done_here { <em>", pinged"</em> }
+      </span>
       <input
         type="range"
         aria-label="Boat"

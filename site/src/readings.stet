@@ -9,7 +9,7 @@ pub view Readings() {
     <div><dt>"Pings left"</dt><dd id="pings-left">{game.hunt.pings_left()}</dd></div>
     <div><dt>"Hooks left"</dt><dd id="hooks-left">{game.hunt.hooks_left()}</dd></div>
     <div class.convincing={@agreeing >= survey.convincing}>
-      <dt>"Ring at the sight"</dt>
+      <dt>"Gold at the sight"</dt>
       <dd id="agreeing">{@agreeing.with_noun("ping")}</dd>
     </div>
   </dl>

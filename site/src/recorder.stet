@@ -41,7 +41,7 @@ view Picker() {
     } else if game.is_over {
       "Pick a blip to see the path that it really took."
     } else {
-      "Pick a blip. A low, wide one may have bounced twice."
+      "Pick a blip. Low, wide ones bounced twice: double-click to discount."
     }
   </p>
   <div class="buttons">
@@ -61,6 +61,7 @@ view Picker() {
   </div>
 }
 
+// Clicking a lane is a shortcut. The picker's buttons do the same from the keyboard.
 view Lane(voice: Material) {
   <label class="voice-{voice.name}">
     <input
@@ -75,8 +76,8 @@ view Lane(voice: Material) {
     class="lane voice-{voice.name}"
     viewBox="0 0 {longest_range} 100"
     preserveAspectRatio="none"
-    role="img"
-    aria-label="Blips from {voice.name}"
+    role="presentation"
+    on.dblclick={game.toggle_discount()}
     on.click={game.pick_nearest(
       voice,
       (event.x / event.width * F64(longest_range)).to_int_clamped(),

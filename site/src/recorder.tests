@@ -48,3 +48,11 @@ test "one voice's arcs can be hidden" {
   tab.click("Show stone arcs")
   expect ink(tab, "arcs", 50.0, 24.2).a > 50
 }
+
+test "a double click discounts the blip under it" {
+  tab = open_game()
+  ping_from(tab, [86])
+  tab.point_at(css("svg.voice-metal"), 1520.0, 80.0)
+  tab.double_click(css("svg.voice-metal"))
+  expect tab.count(css(`path.discounted[d^="M1520 "]`)) == 1
+}
