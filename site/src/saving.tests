@@ -54,3 +54,11 @@ test "a save that can't be read starts a new voyage" {
   tab.visit("/")
   expect tab.has_text(css("#tally"), "Lake 1 ") and tab.is_visible("No pings yet.")
 }
+
+test "a hook that's going down is dropped if another tab moves on to a new lake" {
+  tab = open_game()
+  tab.click("Lower hook")
+  tab.store(:local, "voyage", `{"lake": 2}`)
+  wait(3s)
+  expect tab.has_text(css("#tally"), "Lake 2 ") and tab.texts(css("#hooks-left")) == ["3"]
+}
