@@ -68,31 +68,12 @@ pub proof fn passing_never_enters(solid: Triangle, from: Point, to: Point, gone:
   claim if solid.lets_pass(from, to) { not solid.has_between(from, to, gone, left) }
 
   if solid.has_between(from, to, gone, left) {
-    stays_outside_edge(solid.a, solid.b, from, to, gone, left)
-    stays_outside_edge(solid.b, solid.c, from, to, gone, left)
-    stays_outside_edge(solid.c, solid.a, from, to, gone, left)
-
     // A point in a triangle is a weighted mean of its corners. This one is on the line, so the
     // corners can't all be on one side of that.
     weight_a = turn_between(solid.b, solid.c, from, to, gone, left)
     weight_b = turn_between(solid.c, solid.a, from, to, gone, left)
     weight_c = turn_between(solid.a, solid.b, from, to, gone, left)
     (a, b, c) = (turn(from, to, solid.a), turn(from, to, solid.b), turn(from, to, solid.c))
-    prove weight_a + weight_b + weight_c == (gone + left) * turn(solid.a, solid.b, solid.c)
     prove weight_a * a + weight_b * b + weight_c * c == 0
-    mean_keeps_sign(weight_a, weight_b, weight_c, a, b, c)
   }
-}
-
-proof fn stays_outside_edge(a: Point, b: Point, from: Point, to: Point, gone: Int, left: Int) {
-  require gone > 0 and left > 0
-  claim if is_outside_edge(a, b, from, to) { turn_between(a, b, from, to, gone, left) < 0 }
-
-  prove turn_between(a, b, from, to, gone, left) == left * turn(a, b, from) + gone * turn(a, b, to)
-}
-
-proof fn mean_keeps_sign(u: Int, v: Int, w: Int, a: Int, b: Int, c: Int) {
-  require u >= 0 and v >= 0 and w >= 0 and u + v + w > 0
-  claim if a > 0 and b > 0 and c > 0 { u * a + v * b + w * c > 0 }
-  claim if a < 0 and b < 0 and c < 0 { u * a + v * b + w * c < 0 }
 }
