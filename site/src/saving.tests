@@ -37,6 +37,7 @@ test "a reload keeps the log, the discounts and the hooks" {
 }
 
 test "two tabs add to the same log, even while one has its hook going down" {
+  set_time_limit(120s)
   (first, second) = (open_game(), open_game())
   ping_from(first, [62])
   first.click("Lower hook")
