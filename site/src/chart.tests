@@ -73,3 +73,20 @@ test "the sight counts the pings that ring where it's put, and lights their arcs
   tab.type("Sight", "1520")
   expect tab.texts(css("#agreeing")) == ["4 pings"]
 }
+
+test "a ridge is joined to its eaves, and not to the next house" {
+  tab = open_game()
+  ping_from(tab, [30, 40, 48, 60])
+  for voice in ["metal", "stone", "mud"] { tab.click("Show {voice} arcs") }
+  expect ink(tab, "arcs", 48.25, 25.55).a > 180
+  expect ink(tab, "arcs", 40.0, 25.5).a == 0
+}
+
+test "the rulers' labels are where they say" {
+  tab = open_game()
+  chart = tab.bounding_box(css(".chart"))
+  across = tab.bounding_box(css(".across", text: "70"))
+  down = tab.bounding_box(css(".down", text: "30 m"))
+  expect (across.x + across.width / 2.0).is_near(chart.x + 0.7 * chart.width, 1.0)
+  expect (down.y + down.height).is_near(chart.y + chart.height * 39.0 / 52.0, 3.0)
+}

@@ -1,4 +1,4 @@
-import test_tabs { css }
+import test_tabs { BoundingBox, css }
 import ./playing { ink, open_game, pick_ring, ping_from }
 
 with test_tabs
@@ -56,3 +56,20 @@ test "a double click discounts the blip under it" {
   tab.double_click(css("svg.voice-metal"))
   expect tab.count(css(`path.discounted[d^="M1520 "]`)) == 1
 }
+
+test "a blip stands over its delay on the axis, and a ghost's is lower and wider" {
+  tab = open_game()
+  ping_from(tab, [50])
+  pick_ring(tab, 3280.0)
+  ghost = tab.bounding_box(css("path.picked"))
+  pick_ring(tab, 3171.0)
+  bell = tab.bounding_box(css("path.picked"))
+  expect ghost.width > 1.5 * bell.width and ghost.height < 0.7 * bell.height
+
+  // The bell's echo takes 42.3 ms.
+  forty = middle(tab.bounding_box(css(".axis span", text: "40 ms")))
+  fifty = middle(tab.bounding_box(css(".axis span", text: "50 ms")))
+  expect middle(bell).is_near(forty + 0.23 * (fifty - forty), 1.5)
+}
+
+fn middle(box: BoundingBox) -> F64 { box.x + box.width / 2.0 }
