@@ -1,4 +1,5 @@
 // A lake is a drowned village with a bell that can fairly be found.
+import fnv
 import random
 import ./boat { Position, afloat, bottom, can_hook, sounding }
 import ./buildings { bell_height }
@@ -62,6 +63,16 @@ pub fn Lake.new(number: LakeNumber) -> Lake {
       if with_bell_under(number, scene, position) is some(lake) { return lake }
     }
   }
+}
+
+// A number that changes if anything in the lake is moved.
+pub fn Lake.fingerprint(self) -> u32 {
+  var plan = ""
+  for part in @scene.parts {
+    for point in part.outline { plan.add("{part.kind.name} {point.x} {point.y};") }
+  }
+
+  fnv.hash_32(plan)
 }
 
 // Sets the bell on the ground under a position, unless that's no fair place for it.

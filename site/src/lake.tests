@@ -14,6 +14,17 @@ test "every lake can be built, and its bell can be heard and hooked" {
   }
 }
 
+// Each line has a lake's number, its crown's x and y, and its fingerprint.
+const released: [u8] = embed "released_lakes.txt"
+
+// Players have searches saved in these lakes, so don't change a line just to make this pass.
+test "every lake is still the one that was released" {
+  number = each(1..=lake_count)
+  lake = Lake(number)
+  expect "{number} {lake.crown.x} {lake.crown.y} {lake.fingerprint().hex(8)}"
+    == released.utf8_lossy().lines()[number - 1]
+}
+
 test "the bell turns up all over the valley" {
   places = Set.of(List.filled_by(30, i => Lake(i + 1).crown.x))
   expect places.size >= 18

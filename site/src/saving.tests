@@ -63,3 +63,12 @@ test "a hook that's going down is dropped if another tab moves on to a new lake"
   wait(3s)
   expect tab.has_text(css("#tally"), "Lake 2 ") and tab.texts(css("#hooks-left")) == ["3"]
 }
+
+// The other tests of the lakes run as native code, and a player gets JavaScript.
+test "a saved search finds the bell where it was released, in later lakes too" {
+  (number, along, down) = each((2, 81, "30.0"), (364, 13, "19.9"), (365, 74, "28.0"))
+  tab = open_blank_tab()
+  tab.store(:local, "voyage", "\{\"lake\": {number}, \"hooks\": [{along}]}")
+  tab.visit("/")
+  expect advice(tab)[1].starts_with("You found it {along} m along and {down} m down")
+}
