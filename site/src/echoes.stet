@@ -1,5 +1,5 @@
 // What a ping hears.
-import ./geometry { Point, distance, meter }
+import ./geometry { FinePoint, distance, meter }
 import ./routes { Route }
 import ./scene { Material, Scene, Spot }
 
@@ -29,7 +29,7 @@ pub fn Echo.bounced_twice(self) -> Bool { @route is :twice(_, _) }
 
 // An echo is real if it bounces off things that are there, has open water on every leg, and is as
 // late as that journey makes it.
-pub spec fn is_real(echo: Echo, scene: Scene, boat: Point) -> Bool {
+pub spec fn is_real(echo: Echo, scene: Scene, boat: FinePoint) -> Bool {
   match echo.route {
     :once(spot) => scene.has(spot)
       and scene.is_clear(boat, spot.point)
@@ -47,7 +47,7 @@ pub spec fn is_real(echo: Echo, scene: Scene, boat: Point) -> Bool {
 }
 
 // The echoes of one ping, earliest first.
-pub fn listen(scene: Scene, boat: Point) -> List<Echo> {
+pub fn listen(scene: Scene, boat: FinePoint) -> List<Echo> {
   claim every echo in result { is_real(echo, scene, boat) }
   claim every i in 1..result.size { result[i - 1].blip.range <= result[i].blip.range }
 
@@ -61,7 +61,7 @@ pub fn listen(scene: Scene, boat: Point) -> List<Echo> {
   heard
 }
 
-fn is_open(route: Route, scene: Scene, boat: Point) -> Bool {
+fn is_open(route: Route, scene: Scene, boat: FinePoint) -> Bool {
   match route {
     :once(spot) => scene.is_clear(boat, spot.point) and scene.has(spot)
     :twice(first, second) => scene.is_clear(boat, first.point)
@@ -78,7 +78,7 @@ fn Echo.is_recorded(self) -> Bool {
 }
 
 // Distance fades and smears a blip, and a second bounce does both much more.
-fn blip_of(route: Route, boat: Point) -> Blip {
+fn blip_of(route: Route, boat: FinePoint) -> Blip {
   match route {
     :once(spot) =>
       faded(distance(boat, spot.point), spot.material, percent_returned(spot.material), 10)

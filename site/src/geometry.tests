@@ -1,9 +1,10 @@
-fn at(x: Coordinate, y: Coordinate) -> Point { Point { x, y } }
+fn at(x: Coordinate, y: Coordinate) -> FinePoint { Point { x, y }.fine() }
 
 const roof = Triangle { a: at(10, 20), b: at(20, 10), c: at(30, 20) }
 
 expect distance(at(0, 0), at(300, 400)) == 500
 expect distance(at(2, 2), at(0, 0)) == 2
+expect distance(at(0, 0), FinePoint { x: 300_000, y: 399_999 }) == 499
 
 test "a triangle has its inside, its edges and its corners" {
   expect roof.has(at(20, 15)) and roof.has(at(15, 15)) and roof.has(at(20, 10))

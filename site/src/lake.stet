@@ -35,7 +35,7 @@ pub type Lake {
 data Posts { west: Position, middle: Position, east: Position }
 
 pub fn is_straight_from(echo: Echo, crown: Point) -> Bool {
-  echo.route == :once(Spot { point: crown, material: :metal })
+  echo.route == :once(Spot { point: crown.fine(), material: :metal })
 }
 
 // This asks what a ping would really record, and not just whether the way is clear.
@@ -54,6 +54,8 @@ pub table vane_count(number: LakeNumber) -> Int {
 // The same number always gives the same lake. A few villages are too steep and crowded to have a
 // fair place for the bell, and are built again. A test builds every lake, to show that this ends.
 pub fn Lake.new(number: LakeNumber) -> Lake {
+  claim result.number == number
+
   var rng = random.new(number)
   loop {
     scene = village.build(edit rng).with_vanes(vane_count(number), edit rng)
@@ -90,7 +92,7 @@ fn with_bell_under(number: LakeNumber, empty: Scene, position: Position) -> Lake
 fn next_listener(scene: Scene, crown: Point, from: Int) -> Position? {
   for position in max(from, 1)..=99 {
     // The first test is only a shortcut, since it's far quicker than a ping.
-    if scene.is_clear(afloat(position), crown) and hears_directly(scene, position, crown) {
+    if scene.is_clear(afloat(position), crown.fine()) and hears_directly(scene, position, crown) {
       return position
     }
   }

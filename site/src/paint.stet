@@ -1,7 +1,7 @@
 // What all the painters share. They work in meters, with y = 0 at the surface.
 import browser
 import math { tau }
-import ./geometry { Point, meter }
+import ./geometry { FinePoint, Point, fineness, meter }
 
 pub const chart_width = 100.0
 pub const sky_height = 9.0
@@ -13,6 +13,10 @@ pub type Pen = CanvasRenderingContext2D
 pub fn in_meters(length: Int) -> F64 { F64(length) / F64(meter) }
 
 pub fn place(point: Point) -> (F64, F64) { (in_meters(point.x), in_meters(point.y)) }
+
+pub fn fine_place(point: FinePoint) -> (F64, F64) {
+  (in_meters(point.x) / F64(fineness), in_meters(point.y) / F64(fineness))
+}
 
 // Wipes a canvas, and returns a pen that draws on it in meters.
 pub fn fresh_pen(canvas: HTMLCanvasElement) -> Pen? {

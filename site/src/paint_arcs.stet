@@ -3,7 +3,7 @@ import browser
 import math { pi }
 import ./boat { Position, afloat }
 import ./echoes { longest_range }
-import ./paint { Pen, fill_shape, halo, in_meters, place, stroke_line }
+import ./paint { Pen, fill_shape, fine_place, halo, in_meters, stroke_line }
 import ./routes { Route }
 import ./search { Ping }
 import ./survey { Arc }
@@ -46,7 +46,7 @@ pub fn draw_picked(pen: Pen, center: Int, range: Int) {
 
 // The path that an echo really took, from the boat and back.
 pub fn draw_route(pen: Pen, position: Position, route: Route) {
-  (start, bounces) = (place(afloat(position)), route.bounces().map(place))
+  (start, bounces) = (fine_place(afloat(position)), route.bounces().map(fine_place))
   stroke_line(pen, "#fff3cf", 0.22, [start] + bounces + [start])
   for (x, y) in bounces { halo(pen, x, y, 1.8, "255 255 255", 1.0) }
 }

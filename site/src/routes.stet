@@ -1,22 +1,22 @@
 // The ways that sound might go out from the boat and come back, by the law of reflection. These are
 // only proposals, and echoes.stet decides which of them are real.
-import ./geometry { Point, turn }
+import ./geometry { FinePoint, turn }
 import ./scene { Face, Scene, Spot }
 
 pub type Route = once(Spot) | twice(Spot, Spot)
 
-pub fn Route.bounces(self) -> List<Point> {
+pub fn Route.bounces(self) -> List<FinePoint> {
   match self {
     :once(spot) => [spot.point]
     :twice(first, second) => [first.point, second.point]
   }
 }
 
-// A mirror image may be outside the lake, and needn't be on a whole centimeter.
+// A mirror image may be outside the lake, and needn't be on a fine point.
 data Image { x: F64, y: F64 }
 
 // A route and its reverse take the same time, so only one of each pair is proposed.
-pub fn propose(scene: Scene, boat: Point) -> List<Route> {
+pub fn propose(scene: Scene, boat: FinePoint) -> List<Route> {
   mirrors = scene.faces.filter(face => turn(face.from, face.to, boat) < 0)
   var routes = scene.corners.map(corner => Route.once(corner))
   for i, face in mirrors {
@@ -40,9 +40,9 @@ pub fn propose(scene: Scene, boat: Point) -> List<Route> {
   routes
 }
 
-fn image_at(point: Point) -> Image { Image { x: F64(point.x), y: F64(point.y) } }
+fn image_at(point: FinePoint) -> Image { Image { x: F64(point.x), y: F64(point.y) } }
 
-fn mirrored(point: Point, face: Face) -> Image {
+fn mirrored(point: FinePoint, face: Face) -> Image {
   (across, down) = (F64(face.to.x - face.from.x), F64(face.to.y - face.from.y))
   shift = 2.0 * F64(turn(face.from, face.to, point)) / (across * across + down * down)
   Image { x: F64(point.x) + shift * down, y: F64(point.y) - shift * across }
@@ -60,12 +60,12 @@ fn side(a: Image, b: Image, c: Image) -> F64 {
   (b.x - a.x) * (c.y - a.y) - (b.y - a.y) * (c.x - a.x)
 }
 
-// The nearest point in whole centimeters that's exactly on the face, unless that's one of its ends.
+// The nearest fine point that's exactly on the face, unless that's one of its ends.
 fn spot_along(face: Face, fraction: F64) -> Spot? {
   (across, down) = (face.to.x - face.from.x, face.to.y - face.from.y)
   steps = across.gcd(down)
   step = try (fraction * F64(steps)).round().to_int()
   if step <= 0 or step >= steps { return none }
-  point = Point { x: face.from.x + across / steps * step, y: face.from.y + down / steps * step }
+  point = FinePoint { x: face.from.x + across / steps * step, y: face.from.y + down / steps * step }
   Spot { point, material: face.material }
 }

@@ -1,5 +1,5 @@
 // The hidden scene: what's solid, and which of its surfaces can send sound back.
-import ./geometry { Point, Triangle, distance, meter, passing_never_enters }
+import ./geometry { FinePoint, Point, Triangle, distance, fineness, meter, passing_never_enters }
 
 pub const lake_width = 100 * meter
 
@@ -23,10 +23,10 @@ pub data Part { kind: Kind, outline: List<Point> }
 pub data Solid { shape: Triangle, material: Material }
 
 // A face reflects sound as a mirror does light, wherever nothing else covers it.
-pub data Face { from: Point, to: Point, material: Material }
+pub data Face { from: FinePoint, to: FinePoint, material: Material }
 
 // A place on a surface.
-pub data Spot { point: Point, material: Material }
+pub data Spot { point: FinePoint, material: Material }
 
 pub data Scene {
   parts: List<Part> = [],
@@ -42,26 +42,27 @@ const shortest_face = 3 * meter
 pub fn Scene.add(edit self, kind: Kind, outline: [Point], corners: [Point]) {
   material = kind.material
   @parts.push(Part { kind, outline })
-  for i in 2..outline.size {
+  points = outline.map(point => point.fine())
+  for i in 2..points.size {
     @solids.push(Solid {
-      shape: Triangle { a: outline[0], b: outline[i - 1], c: outline[i] },
+      shape: Triangle { a: points[0], b: points[i - 1], c: points[i] },
       material,
     })
   }
 
-  for i, from in outline {
-    to = outline[(i + 1) % outline.size]
-    is_hidden = to.x < from.x or max(from.y, to.y) == bedrock
+  for i, from in points {
+    to = points[(i + 1) % points.size]
+    is_hidden = to.x < from.x or max(from.y, to.y) == bedrock * fineness
     if not is_hidden and distance(from, to) >= shortest_face {
       @faces.push(Face { from, to, material })
     }
   }
 
-  for point in corners { @corners.push(Spot { point, material }) }
+  for point in corners { @corners.push(Spot { point: point.fine(), material }) }
 }
 
 // Whether there's only water between two points.
-pub fn Scene.is_clear(self, from: Point, to: Point) -> Bool {
+pub fn Scene.is_clear(self, from: FinePoint, to: FinePoint) -> Bool {
   @solids.all(solid => solid.shape.lets_pass(from, to))
 }
 
@@ -71,7 +72,13 @@ pub fn Scene.has(self, spot: Spot) -> Bool {
 }
 
 // No point between the ends of a clear line is in anything solid, or on its surface.
-pub proof fn clear_means_open_water(scene: Scene, from: Point, to: Point, gone: Int, left: Int) {
+pub proof fn clear_means_open_water(
+  scene: Scene,
+  from: FinePoint,
+  to: FinePoint,
+  gone: Int,
+  left: Int,
+) {
   require scene.is_clear(from, to)
   claim every solid in scene.solids { not solid.shape.has_between(from, to, gone, left) } by {
     passing_never_enters(solid.shape, from, to, gone, left)

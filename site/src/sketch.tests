@@ -1,5 +1,6 @@
 import ./echoes { Blip }
 import ./lake { Lake }
+import ./outlines { Vector }
 import ./scene { Spot }
 import ./search { EchoId, Search }
 
@@ -24,7 +25,7 @@ test "it takes three arcs of one voice to fix a point" {
 }
 
 fn is_on(fix: Fix, corner: Spot) -> Bool {
-  (F64(corner.point.x) - fix.x).hypot(F64(corner.point.y) - fix.y) < 50.0
+  Vector.of(corner.point).gap_to(Vector { x: fix.x, y: fix.y }) < 50.0
 }
 
 test "six even pings fix nine in ten of the corners that three of them hear, and invent few" {

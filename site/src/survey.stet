@@ -36,7 +36,7 @@ pub fn ringing_through(charted: [Arc], point: Point) -> List<Arc> {
 }
 
 fn Arc.passes(self, point: Point) -> Bool {
-  (distance(afloat(@center), point) - @blip.range).abs() <= near_enough
+  (distance(afloat(@center), point.fine()) - @blip.range).abs() <= near_enough
 }
 
 pub fn ping_count(charted: [Arc]) -> Int { Set.of(charted.map(arc => arc.id.ping)).size }

@@ -105,8 +105,8 @@ fn river_bed(plot: Plot) -> List<Point> {
   ]
 }
 
-// Lengths are in tens of centimeters, so that every face has at least nine exact points along it
-// for sound to bounce from.
+// Lengths are in tens of centimeters, so that every face has some ten thousand exact points along
+// it, or more, for sound to bounce from.
 fn any_length(edit rng: Rng, least: Int, most: Int) -> Int {
   least + 10 * rng.below((most - least) / 10 + 1)
 }

@@ -1,4 +1,6 @@
+import ./boat { afloat }
 import ./echoes { listen }
+import ./outlines { Vector }
 
 test "the ground runs from shore to shore, with four roofs and a bridge on it" (seed: u16) {
   var rng = random.new(seed)
@@ -26,22 +28,22 @@ fn is_inside(outline: [Point], x: F64, y: F64) -> Bool {
 test "a walk along any echo stays in the water, and is as long as the delay says" {
   var rng = random.new(each(1..=8))
   scene = build(edit rng).scene
-  boat = Point { x: each(3, 30, 52, 81) * meter, y: 0 }
+  boat = afloat(each(3, 30, 52, 81))
   heard = listen(scene, boat)
   expect heard.size >= 5
   for echo in heard {
-    stops: List<Point> = match echo.route {
-      :once(spot) => [boat, spot.point, boat]
-      :twice(first, second) => [boat, first.point, second.point, boat]
+    stops = match echo.route {
+      :once(spot) => [boat, spot.point, boat].map(Vector.of)
+      :twice(first, second) => [boat, first.point, second.point, boat].map(Vector.of)
     }
 
     var length = 0.0
     for i in 1..stops.size {
       (from, across, down) =
-        (stops[i - 1], F64(stops[i].x - stops[i - 1].x), F64(stops[i].y - stops[i - 1].y))
+        (stops[i - 1], stops[i].x - stops[i - 1].x, stops[i].y - stops[i - 1].y)
       length += across.hypot(down)
       for step in 1..100 {
-        (x, y) = (F64(from.x) + across * F64(step) / 100.0, F64(from.y) + down * F64(step) / 100.0)
+        (x, y) = (from.x + across * F64(step) / 100.0, from.y + down * F64(step) / 100.0)
         expect not scene.parts.any(part => is_inside(part.outline, x, y))
       }
     }

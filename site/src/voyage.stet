@@ -1,9 +1,10 @@
 // What's kept between visits. Only the player's moves are saved, and they're played again to
 // restore a search, so a damaged save can't put a false echo in the log.
+import fnv
 import json { Json }
 import ./boat { Position }
 import ./lake { Lake, LakeNumber, lake_count }
-import ./search { EchoId, Search }
+import ./search { EchoId, Ping, Search }
 
 pub data Voyage {
   lake: LakeNumber = 1,
@@ -12,6 +13,10 @@ pub data Voyage {
   pings: List<Position> = [],
   hooks: List<Position> = [],
   discounted: List<EchoId> = [],
+  // These show whether another version of the page would give the moves another meaning. The first
+  // version saved neither.
+  lake_fingerprint: u32? = none,
+  log_fingerprint: u32? = none,
 }
 
 pub Voyage is Json
@@ -23,14 +28,37 @@ pub fn record(hunt: Search, earlier_bells: u32) -> Voyage {
     pings: hunt.log.map(ping => ping.position),
     hooks: hunt.casts.map(cast => cast.position),
     discounted: hunt.discounted,
+    lake_fingerprint: hunt.lake.fingerprint(),
+    log_fingerprint: fingerprint_of(hunt.log),
   }
+}
+
+fn fingerprint_of(log: [Ping]) -> u32 {
+  var traces = ""
+  for ping in log {
+    for echo in ping.echoes {
+      traces.add("{ping.position} {echo.blip.voice.name} {echo.blip.range};")
+    }
+  }
+
+  fnv.hash_32(traces)
 }
 
 // The hooks go last, since one of them may end the search.
 pub fn Voyage.replay(self) -> Search {
+  claim result.lake.number == @lake
+
   var hunt = Search(Lake(@lake))
+
+  // If the bell may have moved, the search starts again with all its pings and hooks.
+  if @lake_fingerprint is some(kept) and kept != hunt.lake.fingerprint() { return hunt }
   for position in @pings { _ = hunt.ping(position) }
-  for id in @discounted { hunt.toggle_discount(id) }
+
+  // A discount names an echo by its place on the trace, so on another trace it could hide the bell.
+  if @log_fingerprint == fingerprint_of(hunt.log) {
+    for id in @discounted { hunt.toggle_discount(id) }
+  }
+
   for position in @hooks { _ = hunt.lower_hook(position) }
 
   hunt
