@@ -8,18 +8,37 @@ pub type Position = Int where 1 <= it <= 99
 // The hook can swing this far to either side.
 pub const hook_reach = 1 * meter
 
-pub fn afloat(position: Position) -> FinePoint { under(position, 0) }
+pub fn afloat(position: Position) -> FinePoint {
+  claim result.x == position * 100_000 and result.y == 0
+
+  under(position, 0)
+}
 
 fn under(position: Position, depth: Int) -> FinePoint {
   Point { x: position * meter, y: depth }.fine()
 }
 
+// There's nothing but water from the boat straight down to the crown's depth, and from there across
+// to the crown, which is at most a meter away.
+pub spec fn has_way_to(scene: Scene, position: Position, crown: Point) -> Bool {
+  boat = FinePoint { x: position * 100_000, y: 0 }
+  bend = FinePoint { x: position * 100_000, y: crown.y * 1000 }
+  end = FinePoint { x: crown.x * 1000, y: crown.y * 1000 }
+  is_bend_free = every solid in scene.solids { not solid.shape.has(bend) }
+  -100 <= position * 100 - crown.x <= 100
+    and scene.is_open_water(boat, bend)
+    and (bend == end or (is_bend_free and scene.is_open_water(bend, end)))
+}
+
 // The hook has to get down to the depth of the bell's crown, and then across to it.
 pub fn can_hook(scene: Scene, position: Position, crown: Point) -> Bool {
+  claim if result { has_way_to(scene, position, crown) }
+
   beside = under(position, crown.y)
   (position * meter - crown.x).abs() <= hook_reach
     and scene.is_clear(afloat(position), beside)
-    and (beside == crown.fine() or scene.is_clear(beside, crown.fine()))
+    and (beside == crown.fine()
+      or (not scene.is_solid_at(beside) and scene.is_clear(beside, crown.fine())))
 }
 
 // How far a hook sinks before it lands on something.

@@ -20,3 +20,12 @@ test "a hook can't get through a bridge" {
 }
 
 expect [20, 48].map(position => bottom(lone_house(), position)) == [:mud, :stone]
+
+test "a hook can't swing through a fence, or off the tip of a stake" {
+  (left, top, right) = each((3940, 2700, 3960), (3890, 2800, 3910))
+  var scene = flat_bed()
+  add_bell(edit scene, meters(40, 28))
+  tip = Point { x: (left + right) / 2, y: top }
+  scene.add(:wall, [tip, Point { x: right, y: 3000 }, Point { x: left, y: 3000 }], [])
+  expect [39, 40, 41].filter(position => can_hook(scene, position, meters(40, 28))) == [40, 41]
+}

@@ -31,19 +31,23 @@ pub fn Echo.bounced_twice(self) -> Bool { @route is :twice(_, _) }
 // late as that journey makes it.
 pub spec fn is_real(echo: Echo, scene: Scene, boat: FinePoint) -> Bool {
   match echo.route {
-    :once(spot) => scene.has(spot)
-      and scene.is_clear(boat, spot.point)
+    :once(spot) => is_there(spot, scene)
+      and scene.is_open_water(boat, spot.point)
       and echo.blip.range == distance(boat, spot.point)
     :twice(first, second) => {
       (a, b) = (first.point, second.point)
-      scene.has(first)
-        and scene.has(second)
-        and scene.is_clear(boat, a)
-        and scene.is_clear(a, b)
-        and scene.is_clear(b, boat)
+      is_there(first, scene)
+        and is_there(second, scene)
+        and scene.is_open_water(boat, a)
+        and scene.is_open_water(a, b)
+        and scene.is_open_water(b, boat)
         and echo.blip.range == (distance(boat, a) + distance(a, b) + distance(b, boat)) / 2
     }
   }
+}
+
+spec fn is_there(spot: Spot, scene: Scene) -> Bool {
+  any solid in scene.solids { solid.material == spot.material and solid.shape.has(spot.point) }
 }
 
 // The echoes of one ping, earliest first.

@@ -37,6 +37,8 @@ pub data Triangle { a: FinePoint, b: FinePoint, c: FinePoint } where turn(a, b, 
 
 // A triangle includes its edges, so there's no crack between two that share one.
 pub fn Triangle.has(self, point: FinePoint) -> Bool {
+  claim result == @has_between(point, point, 1, 1)
+
   turn(@a, @b, point) >= 0 and turn(@b, @c, point) >= 0 and turn(@c, @a, point) >= 0
 }
 

@@ -1,7 +1,7 @@
 // A lake is a drowned village with a bell that can fairly be found.
 import fnv
 import random
-import ./boat { Position, afloat, bottom, can_hook, sounding }
+import ./boat { Position, afloat, bottom, can_hook, has_way_to, sounding }
 import ./buildings { bell_height }
 import ./echoes { Echo, listen }
 import ./geometry { Point, meter }
@@ -24,12 +24,18 @@ pub type Lake {
   hooked_from: Position,
   heard_from: Posts,
 }
-  // A hook can reach the bell.
+  // The crown is the top of a bell that's in the scene.
+  claim any part in @scene.parts { part.kind == :bell and part.outline.first() == @crown }
+  // A hook can reach the bell through open water, and the game lets it.
+  claim has_way_to(@scene, @hooked_from, @crown)
   claim can_hook(@scene, @hooked_from, @crown)
   // Three positions hear it directly, and they're well apart.
   claim hears_directly(@scene, @heard_from.west, @crown)
   claim hears_directly(@scene, @heard_from.middle, @crown)
   claim hears_directly(@scene, @heard_from.east, @crown)
+  claim every post in [@heard_from.west, @heard_from.middle, @heard_from.east] {
+    @scene.is_open_water(afloat(post), @crown.fine())
+  }
   claim @heard_from.west + 8 <= @heard_from.middle <= @heard_from.east - 8
 
 data Posts { west: Position, middle: Position, east: Position }

@@ -1,3 +1,4 @@
+import ./outlines { Edge, Vector, shapes_of }
 import ./samples { flat_bed, lone_house, meters }
 
 test "every lake can be built, and its bell can be heard and hooked" {
@@ -11,6 +12,29 @@ test "every lake can be built, and its bell can be heard and hooked" {
   // The page tells the player that within a meter is near enough.
   for offset in -1..=1 {
     expect can_hook(lake.scene, lake.crown.x / meter + offset, lake.crown)
+  }
+}
+
+test "in every lake, the bell's lip is in the mud, and nothing else touches it" {
+  shapes = shapes_of(Lake(each(1..=lake_count)).scene)
+  bell = shapes.first_where(shape => shape.kind == :bell) else panic("there should be a bell")
+  for end in [bell.edges[1].from, bell.edges[1].to] {
+    expect shapes.any(shape => shape.kind == :ground and shape.is_within(0.0, end))
+  }
+
+  for shape in shapes.filter(other => other.kind is not (:ground | :bell)) {
+    expect not bell.edges.any(edge => shape.blocks(edge))
+  }
+}
+
+test "in every lake, a hook stops on the first outline that's drawn under the boat" {
+  scene = Lake(each(1..=lake_count)).scene
+  shapes = shapes_of(scene)
+  for position in 1..=99 {
+    stop = Vector { x: F64(100 * position), y: F64(sounding(scene, position)) }
+    struck = bottom(scene, position)
+    expect not shapes.any(shape => shape.blocks(Edge(Vector { ..stop, y: 0.0 }, stop)))
+    expect shapes.any(shape => shape.material == struck and shape.is_within(1.0, stop))
   }
 }
 

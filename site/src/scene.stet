@@ -61,26 +61,34 @@ pub fn Scene.add(edit self, kind: Kind, outline: [Point], corners: [Point]) {
   for point in corners { @corners.push(Spot { point: point.fine(), material }) }
 }
 
+// No point between the two is in anything solid, or on its surface.
+pub spec fn Scene.is_open_water(self, from: FinePoint, to: FinePoint) -> Bool {
+  every solid in @solids {
+    every gone: Int {
+      every left: Int { not solid.shape.has_between(from, to, gone, left) }
+    }
+  }
+}
+
 // Whether there's only water between two points.
 pub fn Scene.is_clear(self, from: FinePoint, to: FinePoint) -> Bool {
+  claim if result { @is_open_water(from, to) }
+
+  prove every solid in @solids {
+    every gone: Int {
+      every left: Int {
+        if solid.shape.lets_pass(from, to) { not solid.shape.has_between(from, to, gone, left) }
+      }
+    }
+  } by { passing_never_enters(solid.shape, from, to, gone, left) }
   @solids.all(solid => solid.shape.lets_pass(from, to))
+}
+
+pub fn Scene.is_solid_at(self, point: FinePoint) -> Bool {
+  @solids.any(solid => solid.shape.has(point))
 }
 
 // Whether there really is something of the spot's material there.
 pub fn Scene.has(self, spot: Spot) -> Bool {
   @solids.any(solid => solid.material == spot.material and solid.shape.has(spot.point))
-}
-
-// No point between the ends of a clear line is in anything solid, or on its surface.
-pub proof fn clear_means_open_water(
-  scene: Scene,
-  from: FinePoint,
-  to: FinePoint,
-  gone: Int,
-  left: Int,
-) {
-  require scene.is_clear(from, to)
-  claim every solid in scene.solids { not solid.shape.has_between(from, to, gone, left) } by {
-    passing_never_enters(solid.shape, from, to, gone, left)
-  }
 }

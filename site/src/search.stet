@@ -1,6 +1,6 @@
 // One search of one lake: its log of pings, its hooks, and the echoes that the player discounts.
 import json { Json }
-import ./boat { Position, afloat, bottom, can_hook, sounding }
+import ./boat { Position, afloat, bottom, can_hook, has_way_to, sounding }
 import ./echoes { Echo, is_real, listen }
 import ./lake { Lake, LakeNumber }
 import ./scene { Material }
@@ -39,6 +39,10 @@ pub type Search {
   // A hook has the bell just when it could reach it.
   claim every cast in @casts {
     cast.has_bell == can_hook(@lake.scene, cast.position, @lake.crown)
+  }
+  // No hook gets the bell through anything solid.
+  claim every cast in @casts {
+    if cast.has_bell { has_way_to(@lake.scene, cast.position, @lake.crown) }
   }
   claim @log.size <= ping_allowance(@lake.number) and @casts.size <= hook_allowance
 
