@@ -1,5 +1,6 @@
 // What a ping hears.
 import ./geometry { FinePoint, distance, meter }
+import ./reflection { is_lawful }
 import ./routes { Route }
 import ./scene { Material, Scene, Spot }
 
@@ -27,17 +28,20 @@ pub data Echo { route: Route, blip: Blip }
 
 pub fn Echo.bounced_twice(self) -> Bool { @route is :twice(_, _) }
 
-// An echo is real if it bounces off things that are there, has open water on every leg, and is as
-// late as that journey makes it.
+// An echo is real if it bounces lawfully off things that are there, has open water on every leg,
+// and is as late as that journey makes it.
 pub spec fn is_real(echo: Echo, scene: Scene, boat: FinePoint) -> Bool {
   match echo.route {
     :once(spot) => is_there(spot, scene)
+      and is_lawful(scene, boat, spot, boat)
       and scene.is_open_water(boat, spot.point)
       and echo.blip.range == distance(boat, spot.point)
     :twice(first, second) => {
       (a, b) = (first.point, second.point)
       is_there(first, scene)
         and is_there(second, scene)
+        and is_lawful(scene, boat, first, b)
+        and is_lawful(scene, a, second, boat)
         and scene.is_open_water(boat, a)
         and scene.is_open_water(a, b)
         and scene.is_open_water(b, boat)
@@ -47,7 +51,9 @@ pub spec fn is_real(echo: Echo, scene: Scene, boat: FinePoint) -> Bool {
 }
 
 spec fn is_there(spot: Spot, scene: Scene) -> Bool {
-  any solid in scene.solids { solid.material == spot.material and solid.shape.has(spot.point) }
+  any solid in scene.solids {
+    solid.material == spot.material and solid.shape.has(spot.point)
+  }
 }
 
 // The echoes of one ping, earliest first.
@@ -58,21 +64,25 @@ pub fn listen(scene: Scene, boat: FinePoint) -> List<Echo> {
   var heard = List<Echo>()
   for route in routes.propose(scene, boat) {
     echo = Echo { route, blip: blip_of(route, boat) }
-    if echo.is_recorded() and is_open(route, scene, boat) { heard.push(echo) }
+    if echo.is_recorded() and is_possible(route, scene, boat) { heard.push(echo) }
   }
 
   heard.sort_by(echo => echo.blip.range)
   heard
 }
 
-fn is_open(route: Route, scene: Scene, boat: FinePoint) -> Bool {
+fn is_possible(route: Route, scene: Scene, boat: FinePoint) -> Bool {
   match route {
-    :once(spot) => scene.is_clear(boat, spot.point) and scene.has(spot)
+    :once(spot) => scene.is_clear(boat, spot.point)
+      and scene.has(spot)
+      and reflection.allows(scene, boat, spot, boat)
     :twice(first, second) => scene.is_clear(boat, first.point)
       and scene.is_clear(first.point, second.point)
       and scene.is_clear(second.point, boat)
       and scene.has(first)
       and scene.has(second)
+      and reflection.allows(scene, boat, first, second.point)
+      and reflection.allows(scene, first.point, second, boat)
   }
 }
 
