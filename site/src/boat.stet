@@ -32,7 +32,7 @@ pub spec fn has_way_to(scene: Scene, position: Position, crown: Point) -> Bool {
 
 // The hook has to get down to the depth of the bell's crown, and then across to it.
 pub fn can_hook(scene: Scene, position: Position, crown: Point) -> Bool {
-  claim if result { has_way_to(scene, position, crown) }
+  claim result == has_way_to(scene, position, crown)
 
   beside = under(position, crown.y)
   (position * meter - crown.x).abs() <= hook_reach

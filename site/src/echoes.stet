@@ -59,10 +59,30 @@ spec fn is_there(spot: Spot, scene: Scene) -> Bool {
 // The echoes of one ping, earliest first.
 pub fn listen(scene: Scene, boat: FinePoint) -> List<Echo> {
   claim every echo in result { is_real(echo, scene, boat) }
+
+  // Every corner within 60 m that has open water to the boat answers.
+  claim every corner in scene.corners {
+    if is_there(corner, scene)
+        and distance(boat, corner.point) <= 6000
+        and scene.is_open_water(boat, corner.point) {
+      any echo in result { echo.route == :once(corner) }
+    }
+  }
+
   claim every i in 1..result.size { result[i - 1].blip.range <= result[i].blip.range }
 
   var heard = List<Echo>()
-  for route in routes.propose(scene, boat) {
+  proposed = routes.propose(scene, boat)
+  for i, route in proposed {
+    invariant every echo in heard { is_real(echo, scene, boat) }
+    invariant every tried in proposed[..i] {
+      if tried is :once(spot)
+          and distance(boat, spot.point) <= 6000
+          and is_possible(tried, scene, boat) {
+        any echo in heard { echo.route == tried }
+      }
+    }
+
     echo = Echo { route, blip: blip_of(route, boat) }
     if echo.is_recorded() and is_possible(route, scene, boat) { heard.push(echo) }
   }

@@ -17,6 +17,8 @@ data Image { x: F64, y: F64 }
 
 // A route and its reverse take the same time, so only one of each pair is proposed.
 pub fn propose(scene: Scene, boat: FinePoint) -> List<Route> {
+  claim every corner in scene.corners { result.has(:once(corner)) }
+
   mirrors = scene.faces.filter(face => turn(face.from, face.to, boat) < 0)
   var routes = scene.corners.map(corner => Route.once(corner))
   for i, face in mirrors {

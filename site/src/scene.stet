@@ -1,4 +1,5 @@
 // The hidden scene: what's solid, and which of its surfaces can send sound back.
+import ./blocking { blocked_always_enters }
 import ./geometry { FinePoint, Point, Triangle, distance, fineness, meter, passing_never_enters }
 
 pub const lake_width = 100 * meter
@@ -72,7 +73,7 @@ pub spec fn Scene.is_open_water(self, from: FinePoint, to: FinePoint) -> Bool {
 
 // Whether there's only water between two points.
 pub fn Scene.is_clear(self, from: FinePoint, to: FinePoint) -> Bool {
-  claim if result { @is_open_water(from, to) }
+  claim result == @is_open_water(from, to)
 
   prove every solid in @solids {
     every gone: Int {
@@ -80,8 +81,16 @@ pub fn Scene.is_clear(self, from: FinePoint, to: FinePoint) -> Bool {
         if solid.shape.lets_pass(from, to) { not solid.shape.has_between(from, to, gone, left) }
       }
     }
-  } by { passing_never_enters(solid.shape, from, to, gone, left) }
-  @solids.all(solid => solid.shape.lets_pass(from, to))
+  } by {
+    passing_never_enters(solid.shape, from, to, gone, left)
+  }
+
+  if @solids.first_where(solid => not solid.shape.lets_pass(from, to)) is some(blocker) {
+    proof blocked_always_enters(blocker.shape, from, to)
+    return false
+  }
+
+  true
 }
 
 pub fn Scene.is_solid_at(self, point: FinePoint) -> Bool {
