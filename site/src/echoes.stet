@@ -12,17 +12,24 @@ pub const distance_per_millisecond = 150
 
 const quietest_double_bounce = 24
 
+// Without this, a second bounce off metal would cost nothing.
+const loudest_double_bounce = 65
+
+pub type Loudness = Int where 0 <= it <= 100
+
 // All that the player is told about an echo. It has no direction.
 pub data Blip {
   // This is half of the whole journey, which is all that a delay can tell.
   range: Int,
   // The hardest thing that the sound touched.
   voice: Material,
-  // From 0 to 100.
-  loudness: Int,
+  loudness: Loudness,
   // How far the blip spreads to each side on the trace, in centimeters of range.
   blur: Int,
 }
+
+// How tall a blip is drawn. Each voice has its own scale, so that mud is as easy to read as metal.
+pub fn Blip.height(self) -> Int { 115 * @loudness / percent_returned(@voice) }
 
 pub data Echo { route: Route, blip: Blip }
 
@@ -56,9 +63,28 @@ spec fn is_there(spot: Spot, scene: Scene) -> Bool {
   }
 }
 
+// A blip means what the player is told that it does. Its voice is the hardest thing that the sound
+// touched, and it's low and wide just if the sound bounced twice.
+pub spec fn is_honest(echo: Echo) -> Bool {
+  blip = echo.blip
+  match echo.route {
+    :once(spot) => blip.voice == spot.material and 0 < blip.blur < 35 and blip.height() >= 69
+    :twice(first, second) => {
+      touched = [first.material, second.material]
+      (blip.voice == :metal) == touched.has(:metal)
+        and (blip.voice == :mud) == (touched == [:mud, :mud])
+        and blip.blur > 35
+        and blip.height() > 0
+        // One from very near could be as tall as a single bounce from very far.
+        and (blip.height() < 69 or blip.range <= 750)
+    }
+  }
+}
+
 // The echoes of one ping, earliest first.
 pub fn listen(scene: Scene, boat: FinePoint) -> List<Echo> {
   claim every echo in result { is_real(echo, scene, boat) }
+  claim every echo in result { is_honest(echo) }
 
   // Every corner within 60 m that has open water to the boat answers.
   claim every corner in scene.corners {
@@ -75,6 +101,7 @@ pub fn listen(scene: Scene, boat: FinePoint) -> List<Echo> {
   proposed = routes.propose(scene, boat)
   for i, route in proposed {
     invariant every echo in heard { is_real(echo, scene, boat) }
+    invariant every echo in heard { is_honest(echo) }
     invariant every tried in proposed[..i] {
       if tried is :once(spot)
           and distance(boat, spot.point) <= 6000
@@ -113,6 +140,8 @@ fn Echo.is_recorded(self) -> Bool {
 
 // Distance fades and smears a blip, and a second bounce does both much more.
 fn blip_of(route: Route, boat: FinePoint) -> Blip {
+  claim if result.range <= 6000 { is_honest(Echo { route, blip: result }) }
+
   match route {
     :once(spot) =>
       faded(distance(boat, spot.point), spot.material, percent_returned(spot.material), 10)
@@ -121,7 +150,7 @@ fn blip_of(route: Route, boat: FinePoint) -> Blip {
       range = (distance(boat, a) + distance(a, b) + distance(b, boat)) / 2
       (one, other) = (percent_returned(first.material), percent_returned(second.material))
       voice = if one >= other { first.material } else { second.material }
-      faded(range, voice, one * other / 100, 36)
+      faded(range, voice, min(one * other / 100, loudest_double_bounce), 36)
     }
   }
 }

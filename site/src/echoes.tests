@@ -1,7 +1,7 @@
 import ./boat { afloat }
 import ./buildings { add_bell }
 import ./geometry { Point }
-import ./lake { Lake }
+import ./lake { Lake, lake_count }
 import ./samples { flat_bed, lone_house, meters }
 
 fn ranges(echoes: [Echo]) -> List<Int> { echoes.map(echo => echo.blip.range) }
@@ -82,4 +82,14 @@ test "a bounce that's close to the one before it is still where a mirror would p
 
   // That's the shortest way from the crown to the boat that touches the slope.
   expect nearest.map(path => (path[1].x / 1000, path[1].y / 1000)) == some((9258, 1959))
+}
+
+// A single bounce is proved to stand at least 69 high.
+test "no lake has a double bounce that's near enough to be as tall as a single one" {
+  set_time_limit(120s)
+  scene = Lake(each(1..=lake_count)).scene
+  for position in 1..=99 {
+    ghosts = listen(scene, afloat(position)).filter(echo => echo.bounced_twice())
+    expect ghosts.filter(ghost => ghost.blip.height() >= 69) == []
+  }
 }

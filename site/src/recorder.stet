@@ -98,7 +98,7 @@ view Lane(voice: Material) {
 
 // A hump at the blip's range, as tall as it's loud and as wide as it's blurred.
 fn outline(blip: Blip) -> Text {
-  height = 115 * blip.loudness / echoes.percent_returned(blip.voice)
+  height = blip.height()
   (near, far) = (blip.blur, 2 * blip.blur)
   "M{blip.range} 100 m{-far} 0 c{near} 0 {near} {-height} {far} {-height} s{near} {height} {far} {height}"
 }

@@ -1,4 +1,7 @@
 import test_tabs { BoundingBox, css }
+import ./boat { afloat }
+import ./echoes { listen }
+import ./lake { Lake }
 import ./playing { ink, open_game, pick_ring, ping_from }
 
 with test_tabs
@@ -73,3 +76,27 @@ test "a blip stands over its delay on the axis, and a ghost's is lower and wider
 }
 
 fn middle(box: BoundingBox) -> F64 { box.x + box.width / 2.0 }
+
+test "each echo is in its own voice's lane, with its own height and width" {
+  tab = open_game()
+  ping_from(tab, [50])
+  heard = listen(Lake(1).scene, afloat(50)).map(echo => echo.blip)
+  for (voice, name) in [(Material.metal, "Metal"), (:stone, "Stone"), (:mud, "Mud")] {
+    blips = heard.filter(blip => blip.voice == voice)
+    expect tab.texts(css("label.voice-{voice.name}")) == [name]
+    expect blips.size > 0 and tab.count(css("svg.voice-{voice.name} path")) == blips.size
+    for blip in blips {
+      expect tab.count(css("svg.voice-{voice.name} path[d=\"{outline(blip)}\"]")) > 0
+    }
+  }
+}
+
+expect outline(Blip { range: 3000, voice: :mud, loudness: 40, blur: 22 })
+  == "M3000 100 m-44 0 c22 0 22 -92 44 -92 s22 92 44 92"
+
+const styles: [u8] = embed "recorder.css"
+
+test "a lane has the same color as its arcs" {
+  voice = Material.all[each(0..3)]
+  expect styles.contains(".voice-{voice.name} \{ color: rgb({voices.tint(voice)}); }")
+}

@@ -1,7 +1,7 @@
 // One search of one lake: its log of pings, its hooks, and the echoes that the player discounts.
 import json { Json }
 import ./boat { Position, afloat, bottom, can_hook, has_way_to, sounding }
-import ./echoes { Echo, is_real, listen }
+import ./echoes { Echo, is_honest, is_real, listen }
 import ./lake { Lake, LakeNumber }
 import ./scene { Material }
 
@@ -36,6 +36,8 @@ pub type Search {
   claim every ping in @log {
     every echo in ping.echoes { is_real(echo, @lake.scene, afloat(ping.position)) }
   }
+  // Its blip's voice, height and width are true to that path.
+  claim every ping in @log { every echo in ping.echoes { is_honest(echo) } }
   // A hook has the bell just when it could reach it.
   claim every cast in @casts {
     cast.has_bell == can_hook(@lake.scene, cast.position, @lake.crown)

@@ -11,6 +11,12 @@ pub data Arc { id: EchoId, center: Position, blip: Blip }
 // There's an arc for each echo that hasn't been discounted.
 pub fn arcs(log: [Ping], discounted: [EchoId]) -> List<Arc> {
   claim every arc in result { not discounted.has(arc.id) }
+  claim every arc in result { is_logged(arc, log) }
+  claim every i, ping in log {
+    every j in 0..ping.echoes.size {
+      is_accounted_for(EchoId { ping: i, echo: j }, result, discounted)
+    }
+  }
 
   var found = List<Arc>()
   for i, ping in log {
@@ -23,6 +29,16 @@ pub fn arcs(log: [Ping], discounted: [EchoId]) -> List<Arc> {
   }
 
   found
+}
+
+// The arc has its own echo's blip, and is centered on the place that the ping was sent from.
+spec fn is_logged(arc: Arc, log: [Ping]) -> Bool {
+  ping = log.get(arc.id.ping) else return false
+  ping.position == arc.center and ping.echoes.get(arc.id.echo)?.blip == arc.blip
+}
+
+spec fn is_accounted_for(id: EchoId, charted: [Arc], discounted: [EchoId]) -> Bool {
+  discounted.has(id) or any arc in charted { arc.id == id }
 }
 
 // Any two arcs may cross, so it takes three to mean something.
