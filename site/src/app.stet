@@ -1,5 +1,6 @@
 import ./chart { Chart }
 import ./controls { Controls }
+import ./expedition { Expedition }
 import ./game
 import ./guide { Guide }
 import ./help { Help }
@@ -9,6 +10,10 @@ import ./logbook { Logbook }
 import ./readings { Readings }
 import ./recorder { Recorder }
 import ./sounds { SoundSwitch }
+
+// An expedition is only made as the page opens. So every handler, action and task has to go through
+// its methods, which never shorten or reorder a lake's log.
+claim never uses Expedition.new except [game.expedition]
 
 view Page() {
   <main class="dark" on.keydown={keys.press(event)}>

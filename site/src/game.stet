@@ -1,6 +1,7 @@
 // The state of the page, and everything that the player can do to it.
 import storage
 import ./boat { Position }
+import ./expedition { Expedition }
 import ./geometry { Point, meter }
 import ./search { EchoId }
 import ./scene { Material }
@@ -18,8 +19,8 @@ pub const deepest_sight = 42 * meter
 
 live saved = storage.slot("voyage", Voyage {}, on.outside_change: follow_other_tab())
 
-pub var hunt = @saved.value.replay()
-var earlier_bells = @saved.value.earlier_bells
+var expedition = Expedition(@saved.value)
+pub live hunt = @expedition.hunt
 pub var position: Position = 30
 pub var sight_depth = 15 * meter
 
@@ -53,7 +54,7 @@ pub live sketches = [Material.mud, Material.stone].map(voice => sketch.of(@chart
 pub live arcs_in_sight =
   survey.ringing_through(@charted_arcs, Point { x: @position * meter, y: @sight_depth })
 
-pub live bells_raised = voyage.bells_raised(@hunt, @earlier_bells)
+pub live bells_raised = voyage.bells_raised(@hunt, @expedition.earlier_bells)
 pub live is_over = @hunt.outcome() != :searching
 pub live is_lowering = lower_hook.running
 pub live can_ping = not @is_lowering and @hunt.ping_refusal(@position) is none
@@ -67,7 +68,8 @@ pub fn row_to(meters: Int) {
 pub fn move_sight(depth: Int) { @sight_depth = depth.clamp(shallowest_sight, deepest_sight) }
 
 pub fn ping() {
-  if @is_lowering or not @hunt.ping(@position) { return }
+  look_for_news()
+  if @is_lowering or not @expedition.ping(@position) { return }
   study(@hunt.log.size - 1)
   sounds.ping(@hunt.log[@studied].echoes, ping_time)
   spread_wave()
@@ -87,8 +89,10 @@ pub action lower_hook() {
 
   if @hunt.hook_refusal(@position) is not none { return }
   @hook_moved_at = Clock.monotonic()
+  lake = @hunt.lake.number
   await sleep(lowering_time)
-  if not @hunt.lower_hook(@position) { return }
+  look_for_news()
+  if @hunt.lake.number != lake or not @expedition.lower_hook(@position) { return }
   cast = @hunt.cast_from(@position)
   if cast.has_bell { sounds.toll() } else { sounds.knock(cast.struck, 0.25) }
   @hook_moved_at = Clock.monotonic()
@@ -115,8 +119,9 @@ pub fn step_echo(step: Int) {
 
 // Once the answers are on show, it's too late to change one's mind.
 pub fn toggle_discount() {
+  look_for_news()
   if @is_over { return }
-  @hunt.toggle_discount(@picked_id else return)
+  @expedition.toggle_discount(@picked_id else return)
   save()
 }
 
@@ -126,20 +131,29 @@ pub fn show_voice(voice: Material, is_shown: Bool) {
 }
 
 pub fn next_lake() {
-  if not @is_over { return }
-  resume(voyage.after(@hunt, @earlier_bells))
+  look_for_news()
+  if not @expedition.sail_on() { return }
+  show_newest_ping()
   save()
 }
 
-fn save() { @saved.set(voyage.record(@hunt, @earlier_bells)) }
+fn save() { @saved.set(@expedition.record()) }
 
-fn follow_other_tab() { resume(@saved.value) }
+// This comes before each move, or its save could overwrite one that this tab hasn't heard of yet.
+fn look_for_news() { @saved.read_again() }
 
-fn resume(kept: Voyage) {
+fn follow_other_tab() {
+  // If the save has been erased or damaged, the next move will replace it.
+  kept = copy @saved.found else return
+  (lake, pings) = (@hunt.lake.number, @hunt.log.size)
+  if @expedition.follow(kept) { save() }
+  if (@hunt.lake.number, @hunt.log.size) != (lake, pings) { show_newest_ping() }
+
   // A hook that's on its way down mustn't land in a different lake.
-  if kept.lake != @hunt.lake.number { lower_hook.stop() }
-  @hunt = kept.replay()
-  @earlier_bells = kept.earlier_bells
+  if kept.lake != lake { lower_hook.stop() }
+}
+
+fn show_newest_ping() {
   @pinged_at = none
   study(@hunt.log.size - 1)
 }

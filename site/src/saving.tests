@@ -72,3 +72,55 @@ test "a saved search finds the bell where it was released, in later lakes too" {
   tab.visit("/")
   expect advice(tab)[1].starts_with("You found it {along} m along and {down} m down")
 }
+
+test "another tab's stale save can't shorten or reorder this tab's log" {
+  set_time_limit(120s)
+  tab = open_game()
+  ping_from(tab, [62, 30])
+  tab.store(:local, "voyage", `{"lake": 1, "pings": [62]}`)
+  wait(1s)
+  expect tab.texts(places) == ["62 m", "30 m"]
+  tab.store(:local, "voyage", `{"lake": 1, "pings": [20, 30, 62]}`)
+  wait(1s)
+  expect tab.texts(places) == ["62 m", "30 m", "20 m"]
+  tab.store(:local, "voyage", `{"lake": 1, "pings": [62, 40]}`)
+  wait(1s)
+  tab.reload()
+  expect tab.texts(places) == ["62 m", "30 m", "20 m", "40 m"]
+}
+
+test "the log outlasts a save that's erased or damaged under it" {
+  tab = open_blank_tab()
+  tab.store(:local, "voyage", `{"lake": 2, "pings": [62, 30]}`)
+  tab.visit("/")
+  tab.set_frame_rate(4)
+  tab.store(:local, "voyage", each(none, some("junk")))
+  wait(1s)
+  expect tab.has_text(css("#tally"), "Lake 2 ") and tab.texts(places) == ["62 m", "30 m"]
+}
+
+test "a ping doesn't overwrite one that this tab hasn't heard of yet" {
+  tab = open_game()
+  tab.store(:local, "voyage", `{"lake": 1, "pings": [20]}`, is_heard: false)
+  ping_from(tab, [62])
+  tab.reload()
+  expect tab.texts(places) == ["20 m", "62 m"]
+}
+
+test "a hook doesn't land in a new lake that this tab hasn't heard of yet" {
+  tab = open_game()
+  tab.click("Lower hook")
+  tab.store(:local, "voyage", `{"lake": 2, "pings": [20]}`, is_heard: false)
+  wait(3s)
+  expect tab.has_text(css("#tally"), "Lake 2 ") and tab.texts(css("#hooks-left")) == ["3"]
+  expect tab.texts(places) == ["20 m"]
+}
+
+test "the search goes on when nothing more can be saved" {
+  tab = open_game()
+  ping_from(tab, [62])
+  tab.set_storage_full(true)
+  for key in [".", "d", ".", "d", "right", "p"] { tab.press(key) }
+  expect tab.texts(places) == ["62 m", "63 m"]
+  expect tab.texts(css(".logbook td:nth-child(5)")) == ["2", "0"]
+}

@@ -37,7 +37,9 @@ pub type Search {
     every echo in ping.echoes { is_real(echo, @lake.scene, afloat(ping.position)) }
   }
   // Its blip's voice, height and width are true to that path.
-  claim every ping in @log { every echo in ping.echoes { is_honest(echo) } }
+  claim every ping in @log {
+    every echo in ping.echoes { is_honest(echo) }
+  }
   // A hook has the bell just when it could reach it.
   claim every cast in @casts {
     cast.has_bell == can_hook(@lake.scene, cast.position, @lake.crown)
@@ -47,6 +49,9 @@ pub type Search {
     if cast.has_bell { has_way_to(@lake.scene, cast.position, @lake.crown) }
   }
   claim @log.size <= ping_allowance(@lake.number) and @casts.size <= hook_allowance
+  claim every id in @discounted { 0 <= id.ping < @log.size }
+  // Nothing moves the bell, and the log only ever grows at its end.
+  claim every method { @lake == old @lake and @log.starts_with(old @log) }
 
 pub fn Search.new(take lake: Lake) -> Search { Search { lake } }
 
@@ -134,4 +139,23 @@ pub fn Search.toggle_discount(edit self, id: EchoId) {
   } else if @echo(id) is not none {
     @discounted.push(id)
   }
+}
+
+// Makes whichever of another search's moves can still be made. That one's discounts are the newer,
+// so they replace these on each ping that it has.
+pub fn Search.catch_up(edit self, other: Search) {
+  for theirs in other.log { _ = @ping(theirs.position) }
+  for cast in other.casts { _ = @lower_hook(cast.position) }
+
+  var merged = @discounted.filter(id => other.place_of(@log[id.ping].position) is none)
+  for id in other.discounted {
+    ping = @place_of(other.log[id.ping].position) else continue
+    merged.push(EchoId { ping, echo: id.echo })
+  }
+
+  @discounted = merged
+}
+
+fn Search.place_of(self, position: Position) -> Int? {
+  @log.find_where(ping => ping.position == position)
 }

@@ -64,6 +64,13 @@ pub fn Voyage.replay(self) -> Search {
   hunt
 }
 
+// Whether this has all of the other's pings and hooks, and more.
+pub fn Voyage.is_ahead_of(self, other: Voyage) -> Bool {
+  other.pings.all(position => @pings.has(position))
+    and other.hooks.all(position => @hooks.has(position))
+    and @pings.size + @hooks.size > other.pings.size + other.hooks.size
+}
+
 // After the last lake comes the first again.
 pub fn after(hunt: Search, earlier_bells: u32) -> Voyage {
   Voyage {

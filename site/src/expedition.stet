@@ -1,0 +1,49 @@
+// The search that's on the page, and all that can happen to it.
+import ./boat { Position }
+import ./search { EchoId, Search }
+import ./voyage { Voyage }
+
+pub type Expedition { pub readonly hunt: Search, pub readonly earlier_bells: u32 }
+  // Within a lake, the log only ever grows at its end.
+  claim every method {
+    if @hunt.lake.number == old @hunt.lake.number {
+      @hunt.lake == old @hunt.lake and @hunt.log.starts_with(old @hunt.log)
+    }
+  }
+  claim every method except [sail_on, follow] { @hunt.lake.number == old @hunt.lake.number }
+
+pub fn Expedition.new(kept: Voyage) -> Expedition {
+  Expedition { hunt: kept.replay(), earlier_bells: kept.earlier_bells }
+}
+
+pub fn Expedition.record(self) -> Voyage { voyage.record(@hunt, @earlier_bells) }
+
+pub fn Expedition.ping(edit self, position: Position) -> Bool { @hunt.ping(position) }
+pub fn Expedition.lower_hook(edit self, position: Position) -> Bool { @hunt.lower_hook(position) }
+pub fn Expedition.toggle_discount(edit self, id: EchoId) { @hunt.toggle_discount(id) }
+
+// Goes on to the next lake, or returns false if this one's search isn't over.
+pub fn Expedition.sail_on(edit self) -> Bool {
+  claim result == ((old @hunt).outcome() != :searching)
+  claim result == (@hunt.lake.number != old @hunt.lake.number)
+
+  if @hunt.outcome() == :searching { return false }
+  _ = @follow(voyage.after(@hunt, @earlier_bells))
+  true
+}
+
+// Takes in what another tab has saved, and returns whether to save in its turn. That's only if this
+// has all of those moves and more, so two tabs can't go on correcting each other for ever.
+pub fn Expedition.follow(edit self, kept: Voyage) -> Bool {
+  claim @hunt.lake.number == kept.lake
+
+  theirs = kept.replay()
+  @earlier_bells = kept.earlier_bells
+  if kept.lake != @hunt.lake.number {
+    @hunt = theirs
+    return false
+  }
+
+  @hunt.catch_up(theirs)
+  @record().is_ahead_of(kept)
+}

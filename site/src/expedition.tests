@@ -1,0 +1,47 @@
+type Tab = west | east
+type Place = Int where 1 <= it <= 9
+type Step = ping(Tab, Place) | hook(Tab, Place) | follow(Tab)
+
+test "tabs that save over each other keep their own pings, and then settle" (steps: List<Step>) {
+  // This lake allows only seven pings, so they can run out.
+  var saved = Voyage { lake: 7 }
+  var tabs = [Expedition(saved), Expedition(saved)]
+  for step in steps {
+    before = [tabs[0].record().pings, tabs[1].record().pings]
+    (tab, has_news) = match step {
+      :ping(tab, place) => (Int(tab), tabs[Int(tab)].ping(place))
+      :hook(tab, place) => (Int(tab), tabs[Int(tab)].lower_hook(place))
+      :follow(tab) => (Int(tab), tabs[Int(tab)].follow(saved))
+    }
+
+    expect tabs[tab].record().pings.starts_with(before[tab])
+    if has_news { saved = tabs[tab].record() }
+  }
+
+  for edit tab in tabs {
+    if tab.follow(saved) { saved = tab.record() }
+  }
+
+  for edit tab in tabs {
+    expect not tab.follow(saved)
+    if tab.hunt.pings_left() > 0 and tab.hunt.outcome() == :searching {
+      expect tab.record().pings.sorted() == saved.pings.sorted()
+    }
+  }
+}
+
+test "a discount stays with its echo, when two tabs have their pings in different orders" {
+  var ours = Expedition(Voyage { pings: [62, 30, 10] })
+  var theirs = Expedition(Voyage { pings: [30, 62] })
+  ours.toggle_discount(EchoId { ping: 0, echo: 1 })
+  ours.toggle_discount(EchoId { ping: 2, echo: 2 })
+  theirs.toggle_discount(EchoId { ping: 0, echo: 3 })
+  expect ours.follow(theirs.record())
+  expect ours.hunt.discounted == [EchoId { ping: 2, echo: 2 }, EchoId { ping: 1, echo: 3 }]
+}
+
+test "another tab's winning hook comes after its pings" {
+  var ours = Expedition(Voyage {})
+  expect not ours.follow(Voyage { pings: [50], hooks: [56] })
+  expect ours.hunt.log.size == 1 and ours.hunt.outcome() == :raised
+}
