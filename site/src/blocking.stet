@@ -35,9 +35,13 @@ pub proof fn blocked_always_enters(solid: Triangle, from: FinePoint, to: FinePoi
   }
 
   (start, end) = (depths(solid, from), depths(solid, to))
+
+  // The line doesn't pass by on either side, so one of four points along it is inside.
   passing_by_is_to_one_side(solid, from, to)
   passing_by_is_to_one_side(solid, to, from)
   middle_or_crossing_is_inside(start, end)
+
+  // Whichever of them that is, the triangle has it.
   depths_blend(solid, from, to, 1, 1)
   depths_blend(solid, from, to, start.a.abs(), end.a.abs())
   depths_blend(solid, from, to, start.b.abs(), end.b.abs())

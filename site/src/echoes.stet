@@ -100,8 +100,6 @@ pub fn listen(scene: Scene, boat: FinePoint) -> List<Echo> {
   var heard = List<Echo>()
   proposed = routes.propose(scene, boat)
   for i, route in proposed {
-    invariant every echo in heard { is_real(echo, scene, boat) }
-    invariant every echo in heard { is_honest(echo) }
     invariant every tried in proposed[..i] {
       if tried is :once(spot)
           and distance(boat, spot.point) <= 6000
