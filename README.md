@@ -26,30 +26,65 @@ vanes and 7 pings. A place can be pinged once and hooked once. Progress is kept 
 
 ## The rules, and what's proved
 
-**Every echo follows a real, unblocked path** (`echoes.stet`, `scene.stet`, `geometry.stet`).
+**Every echo follows a real, unblocked path** (`echoes.stet`, `reflection.stet`, `scene.stet`).
 - Proved: every echo in the log bounces at points that belong to solids in the scene, and its range is
   half the length of that path, with distances rounded down to a centimeter. No point between the ends
   of any leg is in or on a solid. That covers fractional points too.
-- Only tested: that a bounce off a face keeps the law of reflection, that the echoes which should be
-  heard are, and that the solids match the outlines which are drawn.
-- The model has one or two bounces, and none off the water's surface. It leaves out echoes from beyond
+- Proved: each bounce is off a corner, which scatters sound every way, or else leaves a face within one
+  degree of where a mirror would send it. Both of these hold because every ping checks each path that's
+  proposed, and drops one that fails.
+- The proofs stop at the scene's lists of solids, faces and corners. That those match the outlines
+  which are drawn is only tested.
+
+**The echoes that should be heard are heard** (`echoes.stet`, `blocking.stet`, `acoustics.tests`).
+- Proved: a path counts as blocked only if it really meets a solid. Every corner of a solid that's in
+  the scene's list answers, if it's within 60 m and has open water to the boat.
+- Only tested, but on all 99 positions in all 365 lakes: that faces and double bounces answer too. Each
+  ping is compared with a separate model, and each bounce has to be within a millimeter of the model's.
+  They may differ over a path that's within a millimeter of being blocked, or 2.5 cm of the end of
+  earshot. Such paths number under 1% of any lake's echoes.
+- The game has one or two bounces. It has none off the water's surface, off a face under 3 m long, from
+  one corner to another, or out of the right angle at a wall's foot. It leaves out echoes from beyond
   60 m, and faint double bounces. Weeds, doors and windows are decoration, and to sound the bell is a
   triangle.
 
-**The log keeps every ping in order** (`search.stet`).
-- Proved: a ping goes on the end of the log with all that it heard, and leaves the earlier entries as
-  they were. Hooks and discounts don't change the log. A ping from a new place is never refused while
-  the search is on and has pings left.
-- Only tested: that the page lists the log in that order, and that it survives a reload or a second tab.
-  Each lake has its own log.
+**Gold means metal, and low, wide blips bounced twice** (`echoes.stet`, `survey.stet`).
+- Proved: a blip's voice is the hardest thing that its sound touched, so it's metal just if that touched
+  metal. Every double bounce is wider than every single one, and is lower too if its range is over 7.5 m.
+- Proved: the list of arcs has one for each echo that isn't discounted, and every arc has its own echo's
+  blip and is centered on its own ping.
+- Only tested: that nearer double bounces are lower too, on every ping of every lake. The colors and
+  shapes that the page draws are tested on a few pings of lake 1.
+
+**The log keeps every ping in order** (`search.stet`, `expedition.stet`, `app.stet`).
+- Proved: a ping goes on the end of the log with all that it heard. One from a new place is never
+  refused while the search is on and has pings left. Hooks and discounts don't change the log.
+- Proved: the page keeps its search in an `Expedition`, and no method of that shortens or reorders the
+  log within a lake, whatever another tab has saved. The compiler checks that no handler makes a new
+  one. The lake changes only once its search is over, or when another tab saves a different lake.
+- Nothing stops later code in `game.stet` from keeping a copy of the expedition and putting it back, or
+  a plain function in `expedition.stet` from going round the methods. None does.
+- Only tested: that the page lists the log in that order, that it survives a reload, and that another
+  tab's pings are added to it.
+- If two tabs ping at the very same moment, each lists its own ping first, and a reload gives the order
+  that was saved last. If both spend the last ping, only one of those is saved.
 
 **Three positions can hear the bell directly, and a hook can reach it** (`lake.stet`, `boat.stet`).
 - Proved: in any lake, there are three positions at least 8 m apart whose pings record an echo straight
-  from the point that's called the crown, and one from which a hook has open water all the way to it.
-  That holds because each place is checked as the lake is built. A hook wins just when it can reach
-  the crown, and never from more than a meter away.
-- Only tested, but on all 365 lakes: that a place is found, that the bell is what stands there, and that
-  a hook from a meter to either side also catches it.
+  from the top of the bell, across open water, and one from which a hook can reach it. That holds because
+  each place is checked as the lake is built.
+- Proved: a hook wins just when it's at most a meter to the side of the bell's top, with nothing but
+  water straight down to that depth, and from there across.
+- Only tested, but on all 365 lakes: that a place is found, that the bell stands in the mud and clear of
+  the buildings, that a hook from a meter to either side also catches it, and that a miss stops on the
+  first thing that's drawn under the boat.
+
+**The bell doesn't move under a saved search** (`voyage.stet`, `released_lakes.txt`).
+- Tested: all 365 lakes are the ones that were released.
+- Checked on every load, and tested: a save has fingerprints of its lake and its echoes. If the lake
+  differs, its search starts again. If only the echoes do, the pings and hooks are kept and the discounts
+  are dropped, since they could fall on the wrong echoes. A save from before the fingerprints loses its
+  discounts in the same way.
 
 The sketch is a guess, which ghosts and chance crossings can fool. It's only tested, as are the sight,
 the drawing and the controls. No test listens to the sound.
@@ -61,8 +96,9 @@ It's all in site/src.
 | Files | Job |
 |-|-|
 | geometry, scene, buildings, village, boat, lake | The hidden valley, and where the bell goes |
-| routes, echoes | One proposes paths for sound, and the other decides which are real |
-| search, voyage | A search's rules, and what's saved |
+| blocking | A proof that only a solid blocks a line |
+| routes, reflection, echoes | The first proposes paths for sound, and the others decide which are real |
+| search, expedition, voyage | A search's rules, what the page may do to it, and what's saved |
 | survey, sketch, advice, wording, voices | What the player is shown and told |
 | game, keys, sounds | The page's state, and what acts on it |
 | app, chart, controls, recorder, logbook, readings, guide, help | The views |
