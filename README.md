@@ -42,7 +42,7 @@ vanes and 7 pings. A place can be pinged once and hooked once. Progress is kept 
 - Only tested, but on all 99 positions in all 365 lakes: that faces and double bounces answer too. Each
   ping is compared with a separate model, and each bounce has to be within a millimeter of the model's.
   They may differ over a path that's within a millimeter of being blocked, or 2.5 cm of the end of
-  earshot. Such paths number under 1% of any lake's echoes.
+  earshot. Those differences come to under 1% of any lake's echoes.
 - The game has one or two bounces. It has none off the water's surface, off a face under 3 m long, from
   one corner to another, or out of the right angle at a wall's foot. It leaves out echoes from beyond
   60 m, and faint double bounces. Weeds, doors and windows are decoration, and to sound the bell is a
