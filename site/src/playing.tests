@@ -1,9 +1,18 @@
 // Steps that the page tests share. They play on lake 1, where the bell's crown is 56 m along and
 // 31.14 m down, and the tip of the only weathervane is 86 m along and 15.2 m down.
-import test_tabs { BrowserTab, TestColor, css, open_tab, wait }
+import test_tabs { BrowserTab, TestColor, css, open_blank_tab, open_tab, wait }
 
 pub fn open_game() -> BrowserTab {
   tab = open_tab("/")
+  tab.set_frame_rate(4)
+  tab
+}
+
+// Opens the game on a voyage that was saved earlier.
+pub fn resume_game(save: Str) -> BrowserTab {
+  tab = open_blank_tab()
+  tab.store(:local, "voyage", save)
+  tab.visit("/")
   tab.set_frame_rate(4)
   tab
 }

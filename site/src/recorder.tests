@@ -2,7 +2,7 @@ import test_tabs { BoundingBox, css }
 import ./boat { afloat }
 import ./echoes { listen }
 import ./lake { Lake }
-import ./playing { ink, open_game, pick_ring, ping_from }
+import ./playing { ink, open_game, pick_ring, ping_from, resume_game }
 
 with test_tabs
 
@@ -58,6 +58,15 @@ test "a double click discounts the blip under it" {
   tab.point_at(css("svg.voice-metal"), 1520.0, 80.0)
   tab.double_click(css("svg.voice-metal"))
   expect tab.count(css(`path.discounted[d^="M1520 "]`)) == 1
+}
+
+test "a double click on a ghost's flank doesn't discount the bell that stands in front of it" {
+  // The bell's narrow blip is at 31.01 m, and the ghost's wide one is at 31.08 m.
+  tab = resume_game(`{"lake": 8, "pings": [65]}`)
+  tab.point_at(css("svg.voice-metal"), 3055.0, 90.0)
+  tab.double_click(css("svg.voice-metal"))
+  expect tab.count(css(`path.discounted[d^="M3101 "]`)) == 0
+  expect tab.count(css(`path.discounted[d^="M3108 "]`)) == 1
 }
 
 test "a blip stands over its delay on the axis, and a ghost's is lower and wider" {
