@@ -1,4 +1,4 @@
-import ./lake { Lake }
+import ./lake { Lake, LakeNumber }
 import ./search { Search }
 
 test "the arcs of every ping that hears the bell agree on it, until they're discounted" {
@@ -14,4 +14,39 @@ test "the arcs of every ping that hears the bell agree on it, until they're disc
 
   // A ping can't agree with itself.
   expect ping_count([agreeing[0], agreeing[0]]) == 1
+}
+
+// Points along one side of a blip, from its foot to its top, on the curve that the recorder draws.
+// Each has its distance from the blip's middle, and its height.
+fn flank(blip: Blip) -> List<(F64, F64)> {
+  List.filled_by(21, i => {
+    t = F64(i) / 20.0
+    (inward, up) = (3.0 * t * (1.0 - t) + 2.0 * t * t * t, t * t * (3.0 - 2.0 * t))
+    (F64(blip.blur) * (2.0 - inward), F64(blip.height()) * up)
+  })
+}
+
+// This is generous by up to one step of the flank, which is about two pixels.
+fn is_drawn_at(blip: Blip, range: Int, level: Int) -> Bool {
+  points = flank(blip)
+  step = points.find_where(((_, height)) => height + 3.0 >= F64(level)) else return false
+  F64((range - blip.range).abs()) <= points[max(step - 1, 0)].0
+}
+
+test "pointing inside any blip picks one that's drawn there" (number: LakeNumber, from: Position) {
+  var hunt = Search(Lake(number))
+  expect hunt.ping(from)
+  ping = hunt.log[0]
+  for echo in ping.echoes {
+    for (offset, height) in flank(echo.blip).filter(((_, height)) => height >= 8.0) {
+      for side in [-1, 1] {
+        range = echo.blip.range + side * offset.floor().to_int_clamped()
+        for level in [2, height.to_int_clamped() - 4] {
+          picked = nearest_echo(ping, echo.blip.voice, range) else panic("nothing was picked")
+          expect ping.echoes[picked].blip.voice == echo.blip.voice
+          expect is_drawn_at(ping.echoes[picked].blip, range, level)
+        }
+      }
+    }
+  }
 }
