@@ -104,9 +104,9 @@ pub fn study(index: Int) {
   @picked = none
 }
 
-pub fn pick_nearest(voice: Material, range: Int) {
+pub fn pick_at(voice: Material, range: Int, level: Int) {
   sent = @studied_ping else return
-  @picked = survey.nearest_echo(sent, voice, range)
+  @picked = survey.echo_at(sent, voice, range, level)
 }
 
 // Picks the next echo or the previous one, and goes round at the ends.

@@ -78,9 +78,10 @@ view Lane(voice: Material) {
     preserveAspectRatio="none"
     role="presentation"
     on.dblclick={game.toggle_discount()}
-    on.click={game.pick_nearest(
+    on.click={game.pick_at(
       voice,
       (event.x / event.width * F64(longest_range)).to_int_clamped(),
+      (100.0 - event.y / event.height * 100.0).to_int_clamped(),
     )}
   >
     if game.studied_ping is some(ping) {

@@ -57,8 +57,23 @@ fn Arc.passes(self, point: Point) -> Bool {
 
 pub fn ping_count(charted: [Arc]) -> Int { Set.of(charted.map(arc => arc.id.ping)).size }
 
-// Which of a ping's echoes of one voice is closest to a range.
-pub fn nearest_echo(ping: Ping, voice: Material, range: Int) -> Int? {
+// Which of a ping's echoes is meant by a point in one voice's lane of the trace. A blip that's
+// drawn there comes before one that's only nearer, since a ghost's may spread round the bell's.
+pub fn echo_at(ping: Ping, voice: Material, range: Int, level: Int) -> Int? {
   in_voice = arcs([ping], []).filter(arc => arc.blip.voice == voice)
-  in_voice.min_by(arc => (arc.blip.range - range).abs())?.id.echo
+  in_voice.min_by(
+    arc => (not covers(arc.blip, range, level), (arc.blip.range - range).abs())
+  )?.id.echo
+}
+
+// Two parabolas follow each side of the hump that the recorder draws, to within a pixel.
+fn covers(blip: Blip, range: Int, level: Int) -> Bool {
+  offset = F64((range - blip.range).abs()) / F64(blip.blur)
+  share = if offset < 1.0 {
+    1.0 - offset * offset / 2.0
+  } else {
+    (2.0 - offset) * (2.0 - offset) / 2.0
+  }
+
+  offset < 2.0 and F64(level) <= share * F64(blip.height())
 }

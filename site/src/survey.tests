@@ -42,7 +42,7 @@ test "pointing inside any blip picks one that's drawn there" (number: LakeNumber
       for side in [-1, 1] {
         range = echo.blip.range + side * offset.floor().to_int_clamped()
         for level in [2, height.to_int_clamped() - 4] {
-          picked = nearest_echo(ping, echo.blip.voice, range) else panic("nothing was picked")
+          picked = echo_at(ping, echo.blip.voice, range, level) else panic("nothing was picked")
           expect ping.echoes[picked].blip.voice == echo.blip.voice
           expect is_drawn_at(ping.echoes[picked].blip, range, level)
         }
