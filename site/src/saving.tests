@@ -116,6 +116,13 @@ test "a hook doesn't land in a new lake that this tab hasn't heard of yet" {
   expect tab.texts(places) == ["20 m"]
 }
 
+test "a ping isn't spent in a new lake that this tab hasn't heard of yet" {
+  tab = open_game()
+  tab.store(:local, "voyage", `{"lake": 7, "pings": [20]}`, is_heard: false)
+  ping_from(tab, [55])
+  expect tab.has_text(css("#tally"), "Lake 7 ") and tab.texts(places) == ["20 m"]
+}
+
 test "the search goes on when nothing more can be saved" {
   tab = open_game()
   ping_from(tab, [62])
