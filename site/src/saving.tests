@@ -1,5 +1,5 @@
 import test_tabs { css, open_blank_tab, wait }
-import ./playing { advice, hook_from, ink, open_game, ping_from }
+import ./playing { advice, hook_from, ink, open_game, ping_from, resume_game }
 
 with test_tabs
 
@@ -121,6 +121,23 @@ test "a ping isn't spent in a new lake that this tab hasn't heard of yet" {
   tab.store(:local, "voyage", `{"lake": 7, "pings": [20]}`, is_heard: false)
   ping_from(tab, [55])
   expect tab.has_text(css("#tally"), "Lake 7 ") and tab.texts(places) == ["20 m"]
+}
+
+test "no move that's made on the chart of one lake changes another lake's save" {
+  set_time_limit(120s)
+  (move, shown, saved) = each(
+    ("Ping", "[]", "[]"),
+    ("Lower hook", "[]", "[]"),
+    ("Discount", "[]", "[]"),
+    ("Next lake", "[56]", "[81]"),
+  )
+  tab = resume_game("\{\"lake\": 1, \"pings\": [62], \"hooks\": {shown}}")
+  tab.click("Later echo")
+  newer = "\{\"lake\": 2, \"pings\": [20], \"hooks\": {saved}}"
+  tab.store(:local, "voyage", newer, is_heard: false)
+  tab.click(move)
+  wait(3s)
+  expect tab.has_text(css("#tally"), "Lake 2 ") and tab.stored(:local, "voyage") == newer
 }
 
 test "the search goes on when nothing more can be saved" {
