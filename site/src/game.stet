@@ -68,8 +68,7 @@ pub fn row_to(meters: Int) {
 pub fn move_sight(depth: Int) { @sight_depth = depth.clamp(shallowest_sight, deepest_sight) }
 
 pub fn ping() {
-  look_for_news()
-  if @is_lowering or not @expedition.ping(@position) { return }
+  if not catch_up_here() or @is_lowering or not @expedition.ping(@position) { return }
   study(@hunt.log.size - 1)
   sounds.ping(@hunt.log[@studied].echoes, ping_time)
   spread_wave()
@@ -89,10 +88,8 @@ pub action lower_hook() {
 
   if @hunt.hook_refusal(@position) is not none { return }
   @hook_moved_at = Clock.monotonic()
-  lake = @hunt.lake.number
   await sleep(lowering_time)
-  look_for_news()
-  if @hunt.lake.number != lake or not @expedition.lower_hook(@position) { return }
+  if not catch_up_here() or not @expedition.lower_hook(@position) { return }
   cast = @hunt.cast_from(@position)
   if cast.has_bell { sounds.toll() } else { sounds.knock(cast.struck, 0.25) }
   @hook_moved_at = Clock.monotonic()
@@ -119,8 +116,7 @@ pub fn step_echo(step: Int) {
 
 // Once the answers are on show, it's too late to change one's mind.
 pub fn toggle_discount() {
-  look_for_news()
-  if @is_over { return }
+  if not catch_up_here() or @is_over { return }
   @expedition.toggle_discount(@picked_id else return)
   save()
 }
@@ -131,8 +127,7 @@ pub fn show_voice(voice: Material, is_shown: Bool) {
 }
 
 pub fn next_lake() {
-  look_for_news()
-  if not @expedition.sail_on() { return }
+  if not catch_up_here() or not @expedition.sail_on() { return }
   show_newest_ping()
   save()
 }
@@ -140,7 +135,12 @@ pub fn next_lake() {
 fn save() { @saved.set(@expedition.record()) }
 
 // This comes before each move, or its save could overwrite one that this tab hasn't heard of yet.
-fn look_for_news() { @saved.read_again() }
+// It's false if another tab has sailed on, since the move was meant for the lake that was shown.
+fn catch_up_here() -> Bool {
+  lake = @hunt.lake.number
+  @saved.read_again()
+  @hunt.lake.number == lake
+}
 
 fn follow_other_tab() {
   // If the save has been erased or damaged, the next move will replace it.
