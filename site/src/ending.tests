@@ -1,5 +1,5 @@
 import test_tabs { css, wait }
-import ./playing { hook_from, ink, open_game, pick_ring, ping_from }
+import ./playing { hook_from, ink, open_game, pick_ring, ping_from, resume_game }
 
 with test_tabs
 
@@ -35,4 +35,14 @@ test "at the end, an echo shows its real path, and the discounts are marked" {
     == ["Metal, after 52.1 ms, so 39.1 m away. It came straight back."]
   pick_ring(tab, 3280.0)
   expect tab.has_text(css("#picked"), "It bounced twice, off metal and mud.")
+}
+
+test "a tab that wakes to find a later lake finished shows that lake's valley" {
+  tab = resume_game(`{"lake": 1, "hooks": [56]}`)
+  expect ink(tab, "valley", 50.0, 24.6).a == 255
+  tab.store(:local, "voyage", `{"lake": 2, "hooks": [81]}`)
+  wait(1s)
+
+  // Lake 1 has a roof here, and lake 2 has open water.
+  expect tab.has_text(css("#tally"), "Lake 2 ") and ink(tab, "valley", 50.0, 24.6).a < 255
 }
