@@ -1,4 +1,4 @@
-import test_tabs { css, open_blank_tab, wait }
+import test_tabs { BrowserTab, TestColor, css, open_blank_tab, wait }
 import ./playing { advice, hook_from, ink, open_game, ping_from, resume_game }
 
 with test_tabs
@@ -138,6 +138,29 @@ test "no move that's made on the chart of one lake changes another lake's save" 
   tab.click(move)
   wait(3s)
   expect tab.has_text(css("#tally"), "Lake 2 ") and tab.stored(:local, "voyage") == newer
+}
+
+// The page's words, and samples from across each canvas that's painted from the search.
+fn appearance(tab: BrowserTab) -> (Text, List<TestColor>) {
+  var colors = List<TestColor>()
+  for layer in ["arcs", "valley"].filter(id => tab.count(css("canvas#{id}")) > 0) {
+    for x in 5..100 by 15 { colors.push(ink(tab, layer, F64(x), 24.6)) }
+  }
+
+  (tab.screen(), colors)
+}
+
+test "a tab that follows another into a new lake shows just what a fresh tab does" {
+  set_time_limit(120s)
+  (before, after) = (each("[5]", "[56]"), each("[35]", "[5, 6, 7]"))
+  tab = resume_game("\{\"lake\": 1, \"pings\": [50], \"hooks\": {before}}")
+  tab.click("Later echo")
+  tab.store(:local, "voyage", "\{\"lake\": 2, \"pings\": [20], \"hooks\": {after}}")
+  wait(1s)
+  followed = appearance(tab)
+  tab.reload()
+  wait(1s)
+  expect followed == appearance(tab)
 }
 
 test "the search goes on when nothing more can be saved" {
