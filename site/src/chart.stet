@@ -42,6 +42,7 @@ pub view Chart() {
     if game.is_over {
       <canvas
         id="valley"
+        key={game.hunt.lake.number}
         width="2000"
         height="1040"
         on.mount={paint_valley.draw(fresh_pen(element) else return, game.hunt.lake.scene)}
