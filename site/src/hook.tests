@@ -44,3 +44,12 @@ test "the boat stays put, and the answer waits, while the hook is going down" {
   expect advice(tab)[0] == "Only mud" and tab.texts(css("#hooks-left")) == ["2"]
   expect tab.value("Boat") == "40"
 }
+
+test "a hook that's going down is still spent after a reload" {
+  tab = open_game()
+  tab.type("Boat", "86")
+  tab.click("Lower hook")
+  wait(1900ms)
+  tab.reload()
+  expect tab.texts(css("#hooks-left")) == ["2"] and advice(tab)[0] == "A weathervane"
+}
