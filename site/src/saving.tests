@@ -36,6 +36,24 @@ test "a reload keeps the log, the discounts and the hooks" {
   expect advice(tab)[0] == "A weathervane" and ink(tab, "arcs", 86.0, 15.2).a == 255
 }
 
+test "every move is saved as it's made, and not when it has played out" {
+  set_time_limit(120s)
+  (move, hooks) = each(
+    ("Ping", "[]"),
+    ("Discount", "[]"),
+    ("Lower hook", "[]"),
+    ("Lower hook", "[5, 6]"),
+    ("Next lake", "[56]"),
+  )
+  before = "\{\"pings\": [62], \"hooks\": {hooks}}"
+  tab = resume_game(before)
+  tab.click("Later echo")
+  tab.click(move)
+  at_once = tab.stored(:local, "voyage")
+  wait(5s)
+  expect at_once != before and at_once == tab.stored(:local, "voyage")
+}
+
 test "two tabs add to the same log, even while one has its hook going down" {
   set_time_limit(120s)
   (first, second) = (open_game(), open_game())
