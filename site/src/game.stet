@@ -20,12 +20,11 @@ pub const deepest_sight = 42 * meter
 live saved = storage.slot("voyage", Voyage {}, on.outside_change: follow_other_tab())
 
 var expedition = Expedition(@saved.value)
-pub live hunt = @expedition.hunt
 pub var position: Position = 30
 pub var sight_depth = 15 * meter
 
 // The place in the log of the ping whose trace is shown, and which of its echoes is picked out.
-pub var studied = @hunt.log.size - 1
+pub var studied = @expedition.hunt.log.size - 1
 pub var picked: Int? = none
 pub var hidden_voices: List<Material> = []
 
@@ -34,6 +33,11 @@ pub var pinged_at: MonotonicTime? = none
 
 // When the hook last started down, or back up.
 pub var hook_moved_at: MonotonicTime? = none
+
+pub live is_lowering = lower_hook.running
+
+// A hook is spent and saved as it starts down, but what it finds isn't shown until it lands.
+pub live hunt = if @is_lowering { @expedition.hunt.without_hook(@position) } else { @expedition.hunt }
 
 pub live studied_ping = @hunt.log.get(@studied)
 pub live picked_id = @picked.map(echo => EchoId { ping: @studied, echo })
@@ -56,7 +60,6 @@ pub live arcs_in_sight =
 
 pub live bells_raised = voyage.bells_raised(@hunt, @expedition.earlier_bells)
 pub live is_over = @hunt.outcome() != :searching
-pub live is_lowering = lower_hook.running
 pub live can_ping = not @is_lowering and @hunt.ping_refusal(@position) is none
 pub live can_lower_hook = not @is_lowering and @hunt.hook_refusal(@position) is none
 
@@ -86,14 +89,13 @@ action spread_wave() {
 pub action lower_hook() {
   skip if running
 
-  if @hunt.hook_refusal(@position) is not none { return }
+  if not catch_up_here() or not @expedition.lower_hook(@position) { return }
+  save()
   @hook_moved_at = Clock.monotonic()
   await sleep(lowering_time)
-  if not catch_up_here() or not @expedition.lower_hook(@position) { return }
   cast = @hunt.cast_from(@position)
   if cast.has_bell { sounds.toll() } else { sounds.knock(cast.struck, 0.25) }
   @hook_moved_at = Clock.monotonic()
-  save()
 }
 
 pub fn study(index: Int) {

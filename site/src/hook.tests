@@ -53,3 +53,16 @@ test "a hook that's going down is still spent after a reload" {
   tab.reload()
   expect tab.texts(css("#hooks-left")) == ["2"] and advice(tab)[0] == "A weathervane"
 }
+
+test "nothing gives away a winning hook before it lands, and pressing again doesn't undo it" {
+  tab = open_game()
+  tab.type("Boat", "56")
+  tab.press("h")
+  wait(1900ms)
+  expect tab.has_text(css("#tally"), " 0 bells") and tab.count(css("#valley")) == 0
+  expect not tab.is_visible("Next lake")
+  wait(200ms)
+  tab.press("h")
+  expect tab.has_text(css("#tally"), " 1 bell") and tab.count(css("#valley")) == 1
+  expect tab.is_visible("Next lake")
+}

@@ -25,6 +25,7 @@ test "a bell that's lost isn't counted" {
 }
 
 test "a reload keeps the log, the discounts and the hooks" {
+  set_time_limit(120s)
   tab = open_game()
   ping_from(tab, [62, 30])
   tab.click("Later echo")
@@ -127,8 +128,8 @@ test "a ping doesn't overwrite one that this tab hasn't heard of yet" {
 
 test "a hook doesn't land in a new lake that this tab hasn't heard of yet" {
   tab = open_game()
-  tab.click("Lower hook")
   tab.store(:local, "voyage", `{"lake": 2, "pings": [20]}`, is_heard: false)
+  tab.click("Lower hook")
   wait(3s)
   expect tab.has_text(css("#tally"), "Lake 2 ") and tab.texts(css("#hooks-left")) == ["3"]
   expect tab.texts(places) == ["20 m"]

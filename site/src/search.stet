@@ -128,6 +128,13 @@ pub fn Search.lower_hook(edit self, position: Position) -> Bool {
   true
 }
 
+// The search as it would be if no hook had been lowered here.
+pub fn Search.without_hook(self, position: Position) -> Search {
+  claim result.lake == @lake and result.log == @log and result.discounted == @discounted
+
+  Search { ..self, casts: @casts.filter(cast => cast.position != position) }
+}
+
 pub fn Search.echo(self, id: EchoId) -> Echo? { (try @log.get(id.ping)).echoes.get(id.echo) }
 
 // Discounting an echo takes it off the chart, and never out of the log.
