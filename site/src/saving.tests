@@ -118,6 +118,19 @@ test "the log outlasts a save that's erased or damaged under it" {
   expect tab.has_text(css("#tally"), "Lake 2 ") and tab.texts(places) == ["62 m", "30 m"]
 }
 
+test "a tab that starts afresh on a damaged save doesn't take this one back to lake 1" {
+  set_time_limit(120s)
+  tab = resume_game(`{"lake": 40, "earlier_bells": 39, "pings": [62, 30]}`)
+  tab.store(:local, "voyage", "junk")
+  fresh = open_game()
+  ping_from(fresh, [10])
+  fresh.reload()
+  for open in [tab, fresh] {
+    expect open.texts(css("#tally")) == ["Lake 40 · 4 weathervanes · 39 bells raised"]
+    expect open.texts(places) == ["62 m", "30 m"]
+  }
+}
+
 test "a ping doesn't overwrite one that this tab hasn't heard of yet" {
   tab = open_game()
   tab.store(:local, "voyage", `{"lake": 1, "pings": [20]}`, is_heard: false)
