@@ -1,9 +1,12 @@
 // The search that's on the page, and all that can happen to it.
 import ./boat { Position }
+import ./lake { lake_count }
 import ./search { EchoId, Search }
 import ./voyage { Voyage }
 
-pub type Expedition { pub readonly hunt: Search, pub readonly earlier_bells: u32 }
+pub type Expedition { pub readonly hunt: Search, laps: u32, pub readonly earlier_bells: u32 }
+  // The voyage never goes back to an earlier lake.
+  claim every method { @stage() >= (old self).stage() }
   // Within a lake, the log only ever grows at its end.
   claim every method {
     if @hunt.lake.number == old @hunt.lake.number {
@@ -13,10 +16,12 @@ pub type Expedition { pub readonly hunt: Search, pub readonly earlier_bells: u32
   claim every method except [sail_on, follow] { @hunt.lake.number == old @hunt.lake.number }
 
 pub fn Expedition.new(kept: Voyage) -> Expedition {
-  Expedition { hunt: kept.replay(), earlier_bells: kept.earlier_bells }
+  Expedition { hunt: kept.replay(), laps: kept.laps, earlier_bells: kept.earlier_bells }
 }
 
-pub fn Expedition.record(self) -> Voyage { voyage.record(@hunt, @earlier_bells) }
+pub fn Expedition.stage(self) -> Int { Int(@laps) * lake_count + @hunt.lake.number }
+
+pub fn Expedition.record(self) -> Voyage { voyage.record(@hunt, @laps, @earlier_bells) }
 
 pub fn Expedition.ping(edit self, position: Position) -> Bool { @hunt.ping(position) }
 pub fn Expedition.lower_hook(edit self, position: Position) -> Bool { @hunt.lower_hook(position) }
@@ -28,7 +33,7 @@ pub fn Expedition.sail_on(edit self) -> Bool {
   claim result == (@hunt.lake.number != old @hunt.lake.number)
 
   if @hunt.outcome() == :searching { return false }
-  _ = @follow(voyage.after(@hunt, @earlier_bells))
+  _ = @follow(voyage.after(@hunt, @laps, @earlier_bells))
   true
 }
 
@@ -38,6 +43,7 @@ pub fn Expedition.follow(edit self, kept: Voyage) -> Bool {
   claim @hunt.lake.number == kept.lake
 
   theirs = kept.replay()
+  @laps = kept.laps
   @earlier_bells = kept.earlier_bells
   if kept.lake != @hunt.lake.number {
     @hunt = theirs

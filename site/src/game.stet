@@ -37,7 +37,11 @@ pub var hook_moved_at: MonotonicTime? = none
 pub live is_lowering = lower_hook.running
 
 // A hook is spent and saved as it starts down, but what it finds isn't shown until it lands.
-pub live hunt = if @is_lowering { @expedition.hunt.without_hook(@position) } else { @expedition.hunt }
+pub live hunt = if @is_lowering {
+  @expedition.hunt.without_hook(@position)
+} else {
+  @expedition.hunt
+}
 
 pub live studied_ping = @hunt.log.get(@studied)
 pub live picked_id = @picked.map(echo => EchoId { ping: @studied, echo })

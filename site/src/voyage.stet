@@ -8,6 +8,8 @@ import ./search { EchoId, Ping, Search }
 
 pub data Voyage {
   lake: LakeNumber = 1,
+  // How many times the player has gone on from the last lake to the first.
+  laps: u32 = 0,
   // How many bells were raised before this lake.
   earlier_bells: u32 = 0,
   pings: List<Position> = [],
@@ -21,9 +23,13 @@ pub data Voyage {
 
 pub Voyage is Json
 
-pub fn record(hunt: Search, earlier_bells: u32) -> Voyage {
+// Which lake of the whole voyage this is, counting every lap.
+pub fn Voyage.stage(self) -> Int { Int(@laps) * lake_count + @lake }
+
+pub fn record(hunt: Search, laps: u32, earlier_bells: u32) -> Voyage {
   Voyage {
     lake: hunt.lake.number,
+    laps,
     earlier_bells,
     pings: hunt.log.map(ping => ping.position),
     hooks: hunt.casts.map(cast => cast.position),
@@ -72,9 +78,10 @@ pub fn Voyage.is_ahead_of(self, other: Voyage) -> Bool {
 }
 
 // After the last lake comes the first again.
-pub fn after(hunt: Search, earlier_bells: u32) -> Voyage {
+pub fn after(hunt: Search, laps: u32, earlier_bells: u32) -> Voyage {
   Voyage {
     lake: hunt.lake.number % lake_count + 1,
+    laps: if hunt.lake.number == lake_count { laps + 1 } else { laps },
     earlier_bells: bells_raised(hunt, earlier_bells),
   }
 }
