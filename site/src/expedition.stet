@@ -9,11 +9,11 @@ pub type Expedition { pub readonly hunt: Search, laps: u32, pub readonly earlier
   claim every method { @stage() >= (old self).stage() }
   // Within a lake, the log only ever grows at its end.
   claim every method {
-    if @hunt.lake.number == old @hunt.lake.number {
+    if @stage() == (old self).stage() {
       @hunt.lake == old @hunt.lake and @hunt.log.starts_with(old @hunt.log)
     }
   }
-  claim every method except [sail_on, follow] { @hunt.lake.number == old @hunt.lake.number }
+  claim every method except [sail_on, follow] { @stage() == (old self).stage() }
 
 pub fn Expedition.new(kept: Voyage) -> Expedition {
   Expedition { hunt: kept.replay(), laps: kept.laps, earlier_bells: kept.earlier_bells }
@@ -30,7 +30,7 @@ pub fn Expedition.toggle_discount(edit self, id: EchoId) { @hunt.toggle_discount
 // Goes on to the next lake, or returns false if this one's search isn't over.
 pub fn Expedition.sail_on(edit self) -> Bool {
   claim result == ((old @hunt).outcome() != :searching)
-  claim result == (@hunt.lake.number != old @hunt.lake.number)
+  claim @stage() == (old self).stage() + (if result { 1 } else { 0 })
 
   if @hunt.outcome() == :searching { return false }
   _ = @follow(voyage.after(@hunt, @laps, @earlier_bells))
@@ -38,15 +38,18 @@ pub fn Expedition.sail_on(edit self) -> Bool {
 }
 
 // Takes in what another tab has saved, and returns whether to save in its turn. That's only if this
-// has all of those moves and more, so two tabs can't go on correcting each other for ever.
+// is in a later lake, or has all of those moves and more, so two tabs can't go on correcting each
+// other for ever.
 pub fn Expedition.follow(edit self, kept: Voyage) -> Bool {
-  claim @hunt.lake.number == kept.lake
+  claim @stage() == max((old self).stage(), kept.stage())
+  claim if kept.stage() < (old self).stage() { result and identical(self, old self) }
 
+  if kept.stage() < @stage() { return true }
   theirs = kept.replay()
-  @laps = kept.laps
   @earlier_bells = kept.earlier_bells
-  if kept.lake != @hunt.lake.number {
+  if kept.stage() > @stage() {
     @hunt = theirs
+    @laps = kept.laps
     return false
   }
 

@@ -45,3 +45,12 @@ test "another tab's winning hook comes after its pings" {
   expect not ours.follow(Voyage { pings: [50], hooks: [56] })
   expect ours.hunt.log.size == 1 and ours.hunt.outcome() == :raised
 }
+
+test "the first lake follows the last, in this tab and in another that's left behind" {
+  last = Voyage { lake: lake_count, earlier_bells: 300, hooks: [74] }
+  var ours = Expedition(last), theirs = Expedition(last)
+  expect ours.sail_on() and ours.follow(last) and not theirs.follow(ours.record())
+  for tab in [ours, theirs] {
+    expect tab.hunt.lake.number == 1 and tab.earlier_bells == 301
+  }
+}

@@ -143,20 +143,20 @@ fn save() { @saved.set(@expedition.record()) }
 // This comes before each move, or its save could overwrite one that this tab hasn't heard of yet.
 // It's false if another tab has sailed on, since the move was meant for the lake that was shown.
 fn catch_up_here() -> Bool {
-  lake = @hunt.lake.number
+  stage = @expedition.stage()
   @saved.read_again()
-  @hunt.lake.number == lake
+  @expedition.stage() == stage
 }
 
 fn follow_other_tab() {
   // If the save has been erased or damaged, the next move will replace it.
   kept = copy @saved.found else return
-  (lake, pings) = (@hunt.lake.number, @hunt.log.size)
+  (stage, pings) = (@expedition.stage(), @hunt.log.size)
   if @expedition.follow(kept) { save() }
-  if (@hunt.lake.number, @hunt.log.size) != (lake, pings) { show_newest_ping() }
+  if (@expedition.stage(), @hunt.log.size) != (stage, pings) { show_newest_ping() }
 
   // A hook that's on its way down mustn't land in a different lake.
-  if kept.lake != lake { lower_hook.stop() }
+  if @expedition.stage() != stage { lower_hook.stop() }
 }
 
 fn show_newest_ping() {
