@@ -131,6 +131,16 @@ test "a tab that starts afresh on a damaged save doesn't take this one back to l
   }
 }
 
+test "a raised bell outlasts another tab's ping that was saved over it" {
+  set_time_limit(120s)
+  tab = open_game()
+  hook_from(tab, 56)
+  tab.store(:local, "voyage", `{"lake": 1, "pings": [20]}`)
+  wait(1s)
+  tab.reload()
+  expect advice(tab)[0] == "The bell is raised" and tab.texts(places) == ["20 m"]
+}
+
 test "a ping doesn't overwrite one that this tab hasn't heard of yet" {
   tab = open_game()
   tab.store(:local, "voyage", `{"lake": 1, "pings": [20]}`, is_heard: false)
