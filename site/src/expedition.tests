@@ -22,7 +22,11 @@ test "tabs that save over each other keep their own pings, and then settle" (ste
     if tab.follow(saved) { saved = tab.record() }
   }
 
+  settled = saved.replay()
   for edit tab in tabs {
+    // The save has every move that either tab made, unless it has no room for it.
+    expect tab.hunt.log.all(ping => settled.ping_refusal(ping.position) is not none)
+    expect tab.hunt.casts.all(cast => settled.hook_refusal(cast.position) is not none)
     expect not tab.follow(saved)
     if tab.hunt.pings_left() > 0 and tab.hunt.outcome() == :searching {
       expect tab.record().pings.sorted() == saved.pings.sorted()
