@@ -37,22 +37,28 @@ pub fn Expedition.sail_on(edit self) -> Bool {
   true
 }
 
-// Takes in what another tab has saved, and returns whether to save in its turn. That's only if this
-// is in a later lake, or has all of those moves and more, so two tabs can't go on correcting each
-// other for ever.
-pub fn Expedition.follow(edit self, kept: Voyage) -> Bool {
+// Takes in what another tab has saved, and returns anything that should be saved in its place.
+// That's always a later lake, or all of those moves and more, so two tabs can't go on correcting
+// each other for ever.
+pub fn Expedition.follow(edit self, kept: Voyage) -> Voyage? {
   claim @stage() == max((old self).stage(), kept.stage())
-  claim if kept.stage() < (old self).stage() { result and identical(self, old self) }
+  claim if kept.stage() < (old self).stage() { result is not none and identical(self, old self) }
 
-  if kept.stage() < @stage() { return true }
-  theirs = kept.replay()
+  if kept.stage() < @stage() { return @record() }
+  var theirs = kept.replay()
   @earlier_bells = kept.earlier_bells
   if kept.stage() > @stage() {
     @hunt = theirs
     @laps = kept.laps
-    return false
+    return none
   }
 
   @hunt.catch_up(theirs)
-  @record().is_ahead_of(kept)
+  if @record().is_ahead_of(kept) { return @record() }
+
+  // This search may have had no room for one of their moves, while theirs has room for one of
+  // these.
+  theirs.catch_up(@hunt)
+  merged = voyage.record(theirs, @laps, @earlier_bells)
+  if merged.is_ahead_of(kept) { merged } else { none }
 }

@@ -8,18 +8,17 @@ test "tabs that save over each other keep their own pings, and then settle" (ste
   var tabs = [Expedition(saved), Expedition(saved)]
   for step in steps {
     before = [tabs[0].record().pings, tabs[1].record().pings]
-    (tab, has_news) = match step {
-      :ping(tab, place) => (Int(tab), tabs[Int(tab)].ping(place))
-      :hook(tab, place) => (Int(tab), tabs[Int(tab)].lower_hook(place))
-      :follow(tab) => (Int(tab), tabs[Int(tab)].follow(saved))
+    match step {
+      :ping(tab, place) => if tabs[Int(tab)].ping(place) { saved = tabs[Int(tab)].record() }
+      :hook(tab, place) => if tabs[Int(tab)].lower_hook(place) { saved = tabs[Int(tab)].record() }
+      :follow(tab) => if tabs[Int(tab)].follow(saved) is some(fuller) { saved = fuller }
     }
 
-    expect tabs[tab].record().pings.starts_with(before[tab])
-    if has_news { saved = tabs[tab].record() }
+    for i, tab in tabs { expect tab.record().pings.starts_with(before[i]) }
   }
 
   for edit tab in tabs {
-    if tab.follow(saved) { saved = tab.record() }
+    if tab.follow(saved) is some(fuller) { saved = fuller }
   }
 
   settled = saved.replay()
@@ -27,7 +26,7 @@ test "tabs that save over each other keep their own pings, and then settle" (ste
     // The save has every move that either tab made, unless it has no room for it.
     expect tab.hunt.log.all(ping => settled.ping_refusal(ping.position) is not none)
     expect tab.hunt.casts.all(cast => settled.hook_refusal(cast.position) is not none)
-    expect not tab.follow(saved)
+    expect tab.follow(saved) is none
     if tab.hunt.pings_left() > 0 and tab.hunt.outcome() == :searching {
       expect tab.record().pings.sorted() == saved.pings.sorted()
     }
@@ -40,20 +39,21 @@ test "a discount stays with its echo, when two tabs have their pings in differen
   ours.toggle_discount(EchoId { ping: 0, echo: 1 })
   ours.toggle_discount(EchoId { ping: 2, echo: 2 })
   theirs.toggle_discount(EchoId { ping: 0, echo: 3 })
-  expect ours.follow(theirs.record())
+  expect ours.follow(theirs.record()) == ours.record()
   expect ours.hunt.discounted == [EchoId { ping: 2, echo: 2 }, EchoId { ping: 1, echo: 3 }]
 }
 
 test "another tab's winning hook comes after its pings" {
   var ours = Expedition(Voyage {})
-  expect not ours.follow(Voyage { pings: [50], hooks: [56] })
+  expect ours.follow(Voyage { pings: [50], hooks: [56] }) is none
   expect ours.hunt.log.size == 1 and ours.hunt.outcome() == :raised
 }
 
 test "the first lake follows the last, in this tab and in another that's left behind" {
   last = Voyage { lake: lake_count, earlier_bells: 300, hooks: [74] }
   var ours = Expedition(last), theirs = Expedition(last)
-  expect ours.sail_on() and ours.follow(last) and not theirs.follow(ours.record())
+  expect ours.sail_on() and ours.follow(last) == ours.record()
+  expect theirs.follow(ours.record()) is none
   for tab in [ours, theirs] {
     expect tab.hunt.lake.number == 1 and tab.earlier_bells == 301
   }

@@ -152,7 +152,7 @@ fn follow_other_tab() {
   // If the save has been erased or damaged, the next move will replace it.
   kept = copy @saved.found else return
   (stage, pings) = (@expedition.stage(), @hunt.log.size)
-  if @expedition.follow(kept) { save() }
+  if @expedition.follow(kept) is some(fuller) { @saved.set(fuller) }
   if (@expedition.stage(), @hunt.log.size) != (stage, pings) { show_newest_ping() }
 
   // A hook that's on its way down mustn't land in a different lake.
