@@ -22,7 +22,25 @@ tried in Chromium.
 
 At the end the valley is revealed, and any blip will show the path that it really took. There are
 365 lakes. The first has one weathervane and allows 16 pings, and from the seventh there are four
-vanes and 7 pings. A place can be pinged once and hooked once. Progress is kept in the browser.
+vanes and 7 pings. A place can be pinged once and hooked once, and a hook is spent as it starts down.
+
+Progress is kept in the browser. Tabs share one voyage, and the one that's furthest on leads, so to
+start again, close them all before you clear the site's data.
+
+## Questions for the owner
+
+1. **Should the foot of a wall send an echo?** In real water that right angle would be loud, and 99% of
+   pings have a clear line to one. Here it's silent. Adding it would put more arcs on the chart, and
+   drop the discounts of searches that are under way.
+2. **Should a slight bend in the ground scatter sound?** Every joint in the ground counts as a corner,
+   and 60 of them in the 365 lakes are dead straight. Their arcs still pass through real mud. Leaving
+   them out would thin the sketch, and drop discounts in those lakes.
+3. **Should the player be told when a save can't be used?** One that's damaged starts again at lake 1,
+   and one from another version may lose its discounts or its search. None of those has a message.
+4. **Is it enough that tabs agree unless they move at the same instant?** Then each lists its own ping
+   first, and a reload gives the order that was saved last. If both spend the last ping, or both end the
+   search, only one of those moves is saved, and a discount can be lost too. The cure is to let only
+   one tab play.
 
 ## The rules, and what's proved
 
@@ -60,14 +78,14 @@ vanes and 7 pings. A place can be pinged once and hooked once. Progress is kept 
 - Proved: a ping goes on the end of the log with all that it heard. One from a new place is never
   refused while the search is on and has pings left. Hooks and discounts don't change the log.
 - Proved: the page keeps its search in an `Expedition`, and no method of that shortens or reorders the
-  log within a lake, whatever another tab has saved. The compiler checks that no handler makes a new
-  one. The lake changes only once its search is over, or when another tab saves a different lake.
+  log within a lake, or goes back to an earlier lake, whatever another tab has saved. The compiler checks
+  that no handler makes a new one. The lake changes only once its search is over, or when another tab
+  saves a later one.
 - Nothing stops later code in `game.stet` from keeping a copy of the expedition and putting it back, or
   a plain function in `expedition.stet` from going round the methods. None does.
-- Only tested: that the page lists the log in that order, that it survives a reload, and that another
-  tab's pings are added to it.
-- If two tabs ping at the very same moment, each lists its own ping first, and a reload gives the order
-  that was saved last. If both spend the last ping, only one of those is saved.
+- Only tested: that the page passes each move on and saves it at once, lists the log in that order, and
+  counts the bells. So is sharing between tabs: each takes in the other's moves, the save gets all that it
+  has room for, and a move that was meant for a lake that another tab has left is dropped.
 
 **Three positions can hear the bell directly, and a hook can reach it** (`lake.stet`, `boat.stet`).
 - Proved: in any lake, there are three positions at least 8 m apart whose pings record an echo straight
@@ -87,7 +105,7 @@ vanes and 7 pings. A place can be pinged once and hooked once. Progress is kept 
   discounts in the same way.
 
 The sketch is a guess, which ghosts and chance crossings can fool. It's only tested, as are the sight,
-the drawing and the controls. No test listens to the sound.
+the drawing, the controls and which blip a click picks. No test listens to the sound.
 
 ## The code
 
