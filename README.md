@@ -17,8 +17,10 @@ tried in Chromium.
    arcs pass through it.
 3. **Discount the ghosts.** An echo that bounced twice leaves a low, wide blip on the trace.
    Double-click it to take its arc off the chart. The log opens any earlier trace.
-4. **Lower the hook** within a meter of the bell. Weathervanes ring too, but they stand on roofs,
-   and the bell lies on the mud.
+   To get from an arc to its blip, put the sight on it and press Study gold here, or G.
+4. **Mark the weathervanes.** They ring too, but they stand on roofs. Put the sight where gold arcs meet
+   over a roof, and press Mark vane, or M. That sets those arcs aside, and their false crossings go too.
+5. **Lower the hook** within a meter of the bell, which lies in the open, on the mud.
 
 At the end the valley is revealed, and any blip will show the path that it really took. There are
 365 lakes. The first has one weathervane and allows 16 pings, and from the seventh there are four
@@ -27,20 +29,37 @@ vanes and 7 pings. A place can be pinged once and hooked once, and a hook is spe
 Progress is kept in the browser. Tabs share one voyage, and the one that's furthest on leads, so to
 start again, close them all before you clear the site's data.
 
-## Questions for the owner
+## Marks
 
-1. **Should the foot of a wall send an echo?** In real water that right angle would be loud, and 99% of
-   pings have a clear line to one. Here it's silent. Adding it would put more arcs on the chart, and
-   drop the discounts of searches that are under way.
-2. **Should a slight bend in the ground scatter sound?** Every joint in the ground counts as a corner,
-   and 60 of them in the 365 lakes are dead straight. Their arcs still pass through real mud. Leaving
-   them out would thin the sketch, and drop discounts in those lakes.
-3. **Should the player be told when a save can't be used?** One that's damaged starts again at lake 1,
-   and one from another version may lose its discounts or its search. None of those has a message.
-4. **Is it enough that tabs agree unless they move at the same instant?** Then each lists its own ping
-   first, and a reload gives the order that was saved last. If both spend the last ping, or both end the
-   search, only one of those moves is saved, and a discount can be lost too. The cure is to let only
-   one tab play.
+- **Marking.** A mark goes at the sight, anywhere, at no cost, and a lake allows as many as it has
+  weathervanes. With the sight at most 1 m from a mark, the same button removes the nearest, or the
+  western and then the shallower of equals. Holding M, or D, counts as one press.
+- **Setting aside.** A gold arc that passes within 40 cm of a mark is set aside, even if its ping comes
+  later. It leaves the chart, but shows in grey while it passes through the sight, since it may be the
+  bell's. Its blip turns pink, and can still be picked and discounted. A discounted echo is never set aside.
+- **The sight** counts the pings that have a charted gold arc there, and then any others that have only
+  set-aside ones, as in "2 pings, 2 set aside".
+- **The list** runs from west to east, shallower first. An arc that two marks share counts for both, and a
+  new ping's arcs count once its wave has passed. Choosing a mark moves the boat and the sight there,
+  except while a hook is going down.
+- **Study gold here** goes through the gold arcs at the sight, set aside or not, by ping and then by delay.
+  It takes the first after the picked echo, goes round at the end, and skips discounted echoes.
+- **The end.** Marks can change until the search is shown to be over, so they still can while the last hook
+  is going down. Then a mark is right if it's at most 1.5 m from a weathervane's top. If there are any
+  marks, the page says how many vanes were marked, and how many of the bell's direct echoes were set aside.
+- **Saving.** Marks are saved at once, and are dropped only when their search is. Between tabs, the newer
+  save's marks win. A save from before there were marks opens with none, and takes none from an open tab.
+
+## Limits
+
+- **The foot of a wall sends no echo,** though in real water that right angle would be loud.
+- **Every joint in the ground scatters sound,** as a corner does, even the 60 in the 365 lakes that are
+  dead straight. Their arcs still pass through real mud.
+- **There's no message when a save can't be used.** One that's damaged starts again at lake 1, and one
+  from another version may lose its discounts or its search.
+- **Tabs agree unless they move at the same instant.** Then each lists its own ping first, and a reload
+  gives the order that was saved last. If both spend the last ping, or both end the search, only one of
+  those moves is saved, and a discount or a change to the marks can be lost too.
 
 ## The rules, and what's proved
 
