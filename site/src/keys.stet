@@ -20,6 +20,7 @@ pub const commands: List<Command<Move>> = [
 
 var listener = shortcuts.Listener()
 
+// A key that undoes its own work counts once, however long it's held.
 pub fn press(event: KeyEvent) {
   move = @listener.press(event, commands) else return
   match move {
@@ -28,7 +29,7 @@ pub fn press(event: KeyEvent) {
     :ping => game.ping()
     :hook => game.lower_hook()
     :step_echo(step) => game.step_echo(step)
-    :discount => game.toggle_discount()
+    :discount => if not event.repeat { game.toggle_discount() }
     :help => help.open()
   }
 }

@@ -33,3 +33,17 @@ test "keys don't play the game while the help is open" {
   tab.click("Back to the boat")
   expect not tab.is_visible(role(:dialog)) and tab.texts(css("#pings-left")) == ["16"]
 }
+
+test "holding D counts as one press" {
+  tab = open_game()
+  for key in ["p", "."] { tab.press(key) }
+  for discounted in [1, 0] {
+    tab.key_down("d")
+    for _ in 0..3 {
+      tab.key_repeat("d")
+      expect tab.count(css("path.discounted")) == discounted
+    }
+
+    tab.key_up("d")
+  }
+}
