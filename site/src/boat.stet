@@ -5,6 +5,11 @@ import ./scene { Material, Scene, bedrock }
 // The boat stops at whole meters from the west shore.
 pub type Position = Int where 1 <= it <= 99
 
+// The sight hangs under the boat.
+pub const shallowest_sight = 2 * meter
+pub const deepest_sight = 42 * meter
+pub type SightDepth = Int where shallowest_sight <= it <= deepest_sight
+
 // The hook can swing this far to either side.
 pub const hook_reach = 1 * meter
 

@@ -1,5 +1,6 @@
 // The controls under the chart.
 import icons { Icon }
+import ./boat
 import ./game
 import ./keys
 import ./wording
@@ -28,10 +29,10 @@ pub view Controls() {
         type="range"
         aria-label="Sight"
         aria-valuetext={wording.length(game.sight_depth)}
-        min={game.shallowest_sight}
-        max={game.deepest_sight}
+        min={boat.shallowest_sight}
+        max={boat.deepest_sight}
         step="10"
-        value={game.sight_depth}
+        value={Int(game.sight_depth)}
         on.keydown={keys.keep_arrows(event)}
         on.input={game.move_sight(value)}
       />

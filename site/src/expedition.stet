@@ -1,6 +1,7 @@
 // The search that's on the page, and all that can happen to it.
 import ./boat { Position }
 import ./lake { lake_count }
+import ./marks { Mark }
 import ./search { EchoId, Search }
 import ./voyage { Voyage }
 
@@ -26,6 +27,8 @@ pub fn Expedition.record(self) -> Voyage { voyage.record(@hunt, @laps, @earlier_
 pub fn Expedition.ping(edit self, position: Position) -> Bool { @hunt.ping(position) }
 pub fn Expedition.lower_hook(edit self, position: Position) -> Bool { @hunt.lower_hook(position) }
 pub fn Expedition.toggle_discount(edit self, id: EchoId) { @hunt.toggle_discount(id) }
+pub fn Expedition.add_mark(edit self, place: Mark) -> Bool { @hunt.add_mark(place) }
+pub fn Expedition.remove_mark(edit self, unwanted: Mark) { @hunt.remove_mark(unwanted) }
 
 // Goes on to the next lake, or returns false if this one's search isn't over.
 pub fn Expedition.sail_on(edit self) -> Bool {
@@ -53,6 +56,8 @@ pub fn Expedition.follow(edit self, kept: Voyage) -> Voyage? {
     return none
   }
 
+  // Another version of the page may know nothing of these marks, so it can't have removed them.
+  if kept.marks is none or not kept.was_made_in(@hunt.lake) { theirs.copy_marks(@hunt) }
   @hunt.catch_up(theirs)
   if @record().is_ahead_of(kept) { return @record() }
 

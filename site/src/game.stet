@@ -1,6 +1,6 @@
 // The state of the page, and everything that the player can do to it.
 import storage
-import ./boat { Position }
+import ./boat { Position, SightDepth, deepest_sight, shallowest_sight }
 import ./expedition { Expedition }
 import ./geometry { Point, meter }
 import ./search { EchoId }
@@ -14,14 +14,11 @@ import ./voyage { Voyage }
 pub const ping_time = 1500ms
 pub const lowering_time = 2s
 
-pub const shallowest_sight = 2 * meter
-pub const deepest_sight = 42 * meter
-
 live saved = storage.slot("voyage", Voyage {}, on.outside_change: follow_other_tab())
 
 var expedition = Expedition(@saved.value)
 pub var position: Position = 30
-pub var sight_depth = 15 * meter
+pub var sight_depth: SightDepth = 15 * meter
 
 // The place in the log of the ping whose trace is shown, and which of its echoes is picked out.
 pub var studied = @expedition.hunt.log.size - 1

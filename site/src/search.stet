@@ -1,8 +1,9 @@
-// One search of one lake: its log of pings, its hooks, and the echoes that the player discounts.
+// One search of one lake: its log of pings, its hooks, and the player's discounts and marks.
 import json { Json }
 import ./boat { Position, afloat, bottom, can_hook, has_way_to, sounding }
 import ./echoes { Echo, is_honest, is_real, listen }
-import ./lake { Lake, LakeNumber }
+import ./lake { Lake, LakeNumber, vane_count }
+import ./marks { Mark, nearest }
 import ./scene { Material }
 
 pub const hook_allowance = 3
@@ -31,6 +32,7 @@ pub type Search {
   pub readonly log: List<Ping> = [],
   pub readonly casts: List<Cast> = [],
   pub readonly discounted: List<EchoId> = [],
+  pub readonly marks: List<Mark> = [],
 }
   // Every echo in the log followed a real path from where its ping was sent.
   claim every ping in @log {
@@ -50,6 +52,9 @@ pub type Search {
   }
   claim @log.size <= ping_allowance(@lake.number) and @casts.size <= hook_allowance
   claim every id in @discounted { 0 <= id.ping < @log.size }
+  claim @marks.size <= vane_count(@lake.number)
+  // No ping, hook or discount costs a mark.
+  claim every method except [add_mark, remove_mark, copy_marks, catch_up] { @marks == old @marks }
   // Nothing moves the bell, and the log only ever grows at its end.
   claim every method { @lake == old @lake and @log.starts_with(old @log) }
 
@@ -131,6 +136,7 @@ pub fn Search.lower_hook(edit self, position: Position) -> Bool {
 // The search as it would be if no hook had been lowered here.
 pub fn Search.without_hook(self, position: Position) -> Search {
   claim result.lake == @lake and result.log == @log and result.discounted == @discounted
+  claim result.marks == @marks
 
   Search { ..self, casts: @casts.filter(cast => cast.position != position) }
 }
@@ -148,9 +154,45 @@ pub fn Search.toggle_discount(edit self, id: EchoId) {
   }
 }
 
-// Makes whichever of another search's moves can still be made. That one's discounts are the newer,
-// so they replace these on each ping that it has.
+// This doesn't ask whether the search is over, since that would give away a hook that's still on
+// its way down.
+pub fn Search.can_mark(self, place: Mark) -> Bool {
+  @marks.size < vane_count(@lake.number) and nearest(@marks, place.point()) is none
+}
+
+// Returns false if the mark is refused.
+pub fn Search.add_mark(edit self, place: Mark) -> Bool {
+  // Neither the valley nor a hook has any say, so a right mark and a wrong one fare alike.
+  spec is_apart = every mark in old @marks { mark.squared_distance(place.point()) > 100 * 100 }
+  claim result == (is_apart and old @marks.size < vane_count(@lake.number))
+  claim @marks == if result { old @marks + [place] } else { old @marks }
+  claim identical(self, Search { ..old self, marks: @marks })
+
+  if not @can_mark(place) { return false }
+  @marks.push(place)
+  true
+}
+
+pub fn Search.remove_mark(edit self, unwanted: Mark) {
+  claim @marks == (old @marks).filter(mark => mark != unwanted)
+  claim identical(self, Search { ..old self, marks: @marks })
+
+  @marks.retain(mark => mark != unwanted)
+}
+
+pub fn Search.copy_marks(edit self, other: Search) {
+  require other.lake.number == @lake.number
+  claim identical(self, Search { ..old self, marks: other.marks })
+
+  @marks = other.marks
+}
+
+// Makes whichever of another search's moves can still be made. That one's marks and discounts are
+// the newer, so they replace all of these marks, and these discounts on each ping that it has.
 pub fn Search.catch_up(edit self, other: Search) {
+  require other.lake.number == @lake.number
+  claim @marks == other.marks
+
   for theirs in other.log { _ = @ping(theirs.position) }
   for cast in other.casts { _ = @lower_hook(cast.position) }
 
@@ -161,6 +203,7 @@ pub fn Search.catch_up(edit self, other: Search) {
   }
 
   @discounted = merged
+  @copy_marks(other)
 }
 
 fn Search.place_of(self, position: Position) -> Int? {

@@ -46,3 +46,15 @@ test "only an echo that was heard can be discounted, and it can be restored" {
 
   expect search.discounted == [EchoId { ping: 0, echo: 2 }]
 }
+
+test "a lake allows as many marks as it has weathervanes, and removing one makes room" {
+  (number, allowance) = each((1, 1), (2, 2), (6, 3), (7, 4))
+  var search = Search(Lake(number))
+  for i in 1..=allowance {
+    expect search.add_mark(Mark { position: 10 * i, depth: 2000 })
+  }
+
+  expect not search.add_mark(Mark { position: 90, depth: 2000 })
+  search.remove_mark(Mark { position: 10, depth: 2000 })
+  expect search.add_mark(Mark { position: 90, depth: 2000 }) and search.marks.size == allowance
+}

@@ -4,6 +4,7 @@ import fnv
 import json { Json }
 import ./boat { Position }
 import ./lake { Lake, LakeNumber, lake_count }
+import ./marks { Mark }
 import ./search { EchoId, Ping, Search }
 
 pub data Voyage {
@@ -15,6 +16,8 @@ pub data Voyage {
   pings: List<Position> = [],
   hooks: List<Position> = [],
   discounted: List<EchoId> = [],
+  // This is none in a save from before there were marks.
+  marks: List<Mark>? = none,
   // These show whether another version of the page would give the moves another meaning. The first
   // version saved neither.
   lake_fingerprint: u32? = none,
@@ -34,6 +37,7 @@ pub fn record(hunt: Search, laps: u32, earlier_bells: u32) -> Voyage {
     pings: hunt.log.map(ping => ping.position),
     hooks: hunt.casts.map(cast => cast.position),
     discounted: hunt.discounted,
+    marks: hunt.marks,
     lake_fingerprint: hunt.lake.fingerprint(),
     log_fingerprint: fingerprint_of(hunt.log),
   }
@@ -57,7 +61,8 @@ pub fn Voyage.replay(self) -> Search {
   var hunt = Search(Lake(@lake))
 
   // If the bell may have moved, the search starts again with all its pings and hooks.
-  if @lake_fingerprint is some(kept) and kept != hunt.lake.fingerprint() { return hunt }
+  if not @was_made_in(hunt.lake) { return hunt }
+  for mark in @marks else [] { _ = hunt.add_mark(mark) }
   for position in @pings { _ = hunt.ping(position) }
 
   // A discount names an echo by its place on the trace, so on another trace it could hide the bell.
@@ -70,11 +75,17 @@ pub fn Voyage.replay(self) -> Search {
   hunt
 }
 
-// Whether this has all of the other's pings and hooks, and more.
+pub fn Voyage.was_made_in(self, lake: Lake) -> Bool {
+  @lake_fingerprint is none or @lake_fingerprint == lake.fingerprint()
+}
+
+// Whether this has all of the other's pings and hooks, and either more of them or marks that the
+// other's version couldn't save.
 pub fn Voyage.is_ahead_of(self, other: Voyage) -> Bool {
+  has_unsaved_marks = other.marks is none and @marks is some([_, ..])
   other.pings.all(position => @pings.has(position))
     and other.hooks.all(position => @hooks.has(position))
-    and @pings.size + @hooks.size > other.pings.size + other.hooks.size
+    and (@pings.size + @hooks.size > other.pings.size + other.hooks.size or has_unsaved_marks)
 }
 
 // After the last lake comes the first again.
