@@ -8,6 +8,7 @@
   --panel: #0b1926;
   --line: #1c3345;
   --gold: #ffcd5f;
+  --marked: #f58ad8;
   color-scheme: dark;
 }
 
@@ -33,10 +34,10 @@ h2 { font-size: 1.25rem; }
 .water, aside { display: grid; grid-template-columns: minmax(0, 1fr); gap: 0.7rem; }
 .panel { display: grid; gap: 0.5rem; padding: 0.7rem 0.9rem; border: 1px solid var(--line); border-radius: 10px; background: var(--panel); }
 
-.logbook { --background: var(--panel); --card: var(--panel); --border: var(--line); }
-.logbook :is(th, td) { height: auto; padding: 0.2rem 0.3rem; font-size: 0.8rem; }
-.logbook tr { --row-background: var(--panel); }
-.logbook tr:has([aria-current="true"]) { --row-background: #1b3a50; }
+:is(.logbook, .mark-list) { --background: var(--panel); --card: var(--panel); --border: var(--line); }
+:is(.logbook, .mark-list) :is(th, td) { height: auto; padding: 0.2rem 0.3rem; font-size: 0.8rem; }
+:is(.logbook, .mark-list) tr { --row-background: var(--panel); }
+:is(.logbook, .mark-list) tr:has([aria-current="true"]) { --row-background: #1b3a50; }
 
 dialog.help { width: min(40rem, 100vw - 1.5rem); max-width: none; background: var(--panel); border: 1px solid var(--line); }
 .help h2 { font-size: 1.4rem; outline: none; }
@@ -50,5 +51,5 @@ dialog.help { width: min(40rem, 100vw - 1.5rem); max-width: none; background: va
 
   /* In one column, the advice and the readings come straight after the controls. */
   .water, aside { display: contents; }
-  [aria-label="Trace"], .logbook { order: 1; }
+  [aria-label="Trace"], .mark-list, .logbook { order: 1; }
 }

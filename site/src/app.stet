@@ -7,6 +7,7 @@ import ./help { Help }
 import ./keys
 import ./lake
 import ./logbook { Logbook }
+import ./mark_list { MarkList }
 import ./readings { Readings }
 import ./recorder { Recorder }
 import ./sounds { SoundSwitch }
@@ -30,6 +31,7 @@ view Page() {
     <aside>
       <Guide/>
       <Readings/>
+      <MarkList/>
       <Logbook/>
     </aside>
   </main>

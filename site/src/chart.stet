@@ -1,8 +1,9 @@
 // The chart is a stack of canvases, so that only what moves has to be painted on every frame.
 import browser
+import icons { Icon }
 import ./game
 import ./motion
-import ./paint { Pen, chart_height, chart_width, fresh_pen, sky_height }
+import ./paint { Pen, chart_height, chart_width, fresh_pen, in_meters, sky_height }
 import ./paint_arcs
 import ./paint_hook
 import ./paint_scenery
@@ -49,6 +50,7 @@ pub view Chart() {
       ></canvas>
     }
     <canvas id="arcs" class.faded={game.is_over} width="2000" height="1040"></canvas>
+    <Marks/>
     <canvas
       id="moving"
       width="2000"
@@ -72,11 +74,24 @@ view Rulers() {
     <span class="across" style.left="{x}%">"{x}"</span>
   }
   for depth in 10..=40 by 10 {
-    <span class="down" style.top="{(F64(depth) + sky_height) * 100.0 / chart_height}%">
-      "{depth} m"
+    <span class="down" style.top="{percent_down(F64(depth))}%">"{depth} m"</span>
+  }
+}
+
+// So are these.
+view Marks() {
+  for i, mark in game.hunt.marks key i {
+    <span
+      class="mark"
+      style.left="{mark.position}%"
+      style.top="{percent_down(in_meters(mark.depth))}%"
+    >
+      <Icon name={icons.diamond}/>
     </span>
   }
 }
+
+fn percent_down(depth: F64) -> F64 { (depth + sky_height) * 100.0 / chart_height }
 
 // Wipes one of the canvases, once it's on the page.
 fn layer(id: Str) -> Pen? {

@@ -2,7 +2,8 @@
 import storage
 import ./boat { Position, SightDepth, deepest_sight, shallowest_sight }
 import ./expedition { Expedition }
-import ./geometry { Point, meter }
+import ./geometry { meter }
+import ./marks { Mark }
 import ./search { EchoId }
 import ./scene { Material }
 import ./sketch
@@ -56,13 +57,15 @@ pub live spreading_arcs = @shown_arcs.filter(arc => arc.id.ping == @charted_ping
 // Metal isn't sketched, since finding it is the player's job.
 pub live sketches = [Material.mud, Material.stone].map(voice => sketch.of(@charted_arcs, voice))
 
-pub live arcs_in_sight =
-  survey.ringing_through(@charted_arcs, Point { x: @position * meter, y: @sight_depth })
+live sight = Mark { position: @position, depth: @sight_depth }
+pub live arcs_in_sight = survey.ringing_through(@charted_arcs, @sight.point())
+pub live mark_in_sight = marks.nearest(@hunt.marks, @sight.point())
 
 pub live bells_raised = voyage.bells_raised(@hunt, @expedition.earlier_bells)
 pub live is_over = @hunt.outcome() != :searching
 pub live can_ping = not @is_lowering and @hunt.ping_refusal(@position) is none
 pub live can_lower_hook = not @is_lowering and @hunt.hook_refusal(@position) is none
+pub live can_toggle_mark = not @is_over and (@mark_in_sight is not none or @hunt.can_mark(@sight))
 
 // Rows as near to a place as the shores allow. The boat stays put while its hook is going down.
 pub fn row_to(meters: Int) {
@@ -70,6 +73,10 @@ pub fn row_to(meters: Int) {
 }
 
 pub fn move_sight(depth: Int) { @sight_depth = depth.clamp(shallowest_sight, deepest_sight) }
+
+pub fn go_to(mark: Mark) {
+  if not @is_lowering { (@position, @sight_depth) = (mark.position, mark.depth) }
+}
 
 pub fn ping() {
   if not catch_up_here() or @is_lowering or not @expedition.ping(@position) { return }
@@ -121,6 +128,19 @@ pub fn step_echo(step: Int) {
 pub fn toggle_discount() {
   if not catch_up_here() or @is_over { return }
   @expedition.toggle_discount(@picked_id else return)
+  save()
+}
+
+pub fn toggle_mark() {
+  // This is read before catching up, or "Remove mark" could put back one that another tab removed.
+  shown = copy @mark_in_sight
+  if not catch_up_here() or @is_over { return }
+  if shown is some(mark) {
+    @expedition.remove_mark(mark)
+  } else if not @expedition.add_mark(@sight) {
+    return
+  }
+
   save()
 }
 

@@ -37,6 +37,14 @@ spec fn goes_first(mark: Mark, other: Mark, sight: Point) -> Bool {
   ours < theirs or (ours == theirs and is_in_order(mark, other))
 }
 
+// From west to east, and shallower first.
+pub fn in_order(marks: [Mark]) -> List<Mark> {
+  claim is_permutation(result, marks)
+  claim every i in 1..result.size { is_in_order(result[i - 1], result[i]) }
+
+  marks.sorted_by(mark => (mark.position, mark.depth))
+}
+
 spec fn is_in_order(mark: Mark, other: Mark) -> Bool {
   mark.position < other.position or (mark.position == other.position and mark.depth <= other.depth)
 }

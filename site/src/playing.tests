@@ -17,6 +17,27 @@ pub fn resume_game(save: Str) -> BrowserTab {
   tab
 }
 
+// In lake 40 the weathervanes' tops are at (26, 18.7), (39, 23.9), (70, 15.3) and (89, 21.0), and
+// the bell's is at (62, 31.9). These pings leave 50 gold arcs.
+pub fn open_lake_40() -> BrowserTab {
+  resume_game(`{"lake": 40, "pings": [7, 21, 36, 50, 64, 79, 93]}`)
+}
+
+pub const vanes_of_lake_40: List<(Int, Int)> = [(70, 1550), (26, 1890), (89, 2120), (39, 2410)]
+
+// Moves the sight to a place that's given in meters along and centimeters down.
+pub fn aim(tab: BrowserTab, place: (Int, Int)) {
+  tab.type("Boat", "{place.0}")
+  tab.type("Sight", "{place.1}")
+}
+
+pub fn mark_at(tab: BrowserTab, places: [(Int, Int)]) {
+  for place in places {
+    aim(tab, place)
+    tab.click("Mark vane")
+  }
+}
+
 // The chart shows 100 m across, and 9 m of sky over 43 m of water.
 fn pixel(tab: BrowserTab, x: F64, depth: F64) -> (F64, F64) {
   box = tab.bounding_box(css(".chart"))

@@ -1,16 +1,25 @@
-// What's left to spend, and what the sight is over.
+// What's left to spend, what the sight is over, and what can be done there.
+import icons { Icon }
 import ./game
 import ./survey
 
 pub view Readings() {
   live agreeing = survey.ping_count(game.arcs_in_sight)
 
-  <dl class="panel">
-    <div><dt>"Pings left"</dt><dd id="pings-left">{game.hunt.pings_left()}</dd></div>
-    <div><dt>"Hooks left"</dt><dd id="hooks-left">{game.hunt.hooks_left()}</dd></div>
-    <div class.convincing={@agreeing >= survey.convincing}>
-      <dt>"Gold at the sight"</dt>
-      <dd id="agreeing">{@agreeing.with_noun("ping")}</dd>
+  <div class="panel">
+    <dl>
+      <div><dt>"Pings left"</dt><dd id="pings-left">{game.hunt.pings_left()}</dd></div>
+      <div><dt>"Hooks left"</dt><dd id="hooks-left">{game.hunt.hooks_left()}</dd></div>
+      <div class.convincing={@agreeing >= survey.convincing}>
+        <dt>"Gold at the sight"</dt>
+        <dd id="agreeing">{@agreeing.with_noun("ping")}</dd>
+      </div>
+    </dl>
+    <div class="buttons">
+      <button disabled={not game.can_toggle_mark} on.click={game.toggle_mark()}>
+        <Icon name={icons.diamond}/>
+        if game.mark_in_sight is none { "Mark vane" } else { "Remove mark" }
+      </button>
     </div>
-  </dl>
+  </div>
 }

@@ -42,6 +42,7 @@ test "every move is saved as it's made, and not when it has played out" {
   (move, hooks) = each(
     ("Ping", "[]"),
     ("Discount", "[]"),
+    ("Mark vane", "[]"),
     ("Lower hook", "[]"),
     ("Lower hook", "[5, 6]"),
     ("Next lake", "[56]"),
@@ -171,6 +172,7 @@ test "no move that's made on the chart of one lake changes another lake's save" 
     ("Ping", "[]", "[]"),
     ("Lower hook", "[]", "[]"),
     ("Discount", "[]", "[]"),
+    ("Mark vane", "[]", "[]"),
     ("Next lake", "[56]", "[81]"),
   )
   tab = resume_game("\{\"lake\": 1, \"pings\": [62], \"hooks\": {shown}}")
@@ -209,7 +211,7 @@ test "the search goes on when nothing more can be saved" {
   tab = open_game()
   ping_from(tab, [62])
   tab.set_storage_full(true)
-  for key in [".", "d", ".", "d", "right", "p"] { tab.press(key) }
-  expect tab.texts(places) == ["62 m", "63 m"]
+  for key in [".", "d", "m", ".", "d", "right", "p"] { tab.press(key) }
+  expect tab.texts(places) == ["62 m", "63 m"] and tab.count(css(".mark")) == 1
   expect tab.texts(css(".logbook td:nth-child(5)")) == ["2", "0"]
 }

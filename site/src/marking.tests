@@ -1,0 +1,142 @@
+import test_tabs { BrowserTab, css, wait }
+import ./playing { aim, hook_from, mark_at, open_game, open_lake_40, resume_game, vanes_of_lake_40 }
+
+with test_tabs
+
+fn places(tab: BrowserTab) -> List<Text> { tab.texts(css(".mark-list td:nth-child(1)")) }
+
+test "marks are listed from west to east, shallower first, and drawn where they were made" {
+  tab = open_lake_40()
+  expect tab.is_visible("No marks yet.") and tab.count(css(".mark")) == 0
+  mark_at(tab, [(70, 1550), (26, 1890), (26, 950), (9, 4200)])
+  expect places(tab) == [
+    "9 m along, 42.0 m down",
+    "26 m along, 9.5 m down",
+    "26 m along, 18.9 m down",
+    "70 m along, 15.5 m down",
+  ]
+  expect tab.count(css(".mark")) == 4
+
+  for _ in 0..3 {
+    tab.click(css(".mark-list tbody tr:first-child button"))
+    tab.click("Remove mark")
+  }
+
+  (chart, mark) = (tab.bounding_box(css(".chart")), tab.bounding_box(css(".mark")))
+  expect (mark.x + mark.width / 2.0).is_near(chart.x + 0.7 * chart.width, 1.0)
+  expect (mark.y + mark.height / 2.0).is_near(chart.y + chart.height * 24.5 / 52.0, 1.0)
+}
+
+test "with every mark made, the button works only within a meter of one" {
+  tab = open_lake_40()
+  mark_at(tab, vanes_of_lake_40)
+  for place in [(26, 1990), (27, 1890)] {
+    aim(tab, place)
+    expect tab.is_enabled("Remove mark")
+  }
+
+  before = places(tab)
+  aim(tab, (26, 2000))
+  expect tab.is_disabled("Mark vane")
+  tab.press("m")
+  expect places(tab) == before and before.size == 4
+}
+
+test "holding M counts as one press, and a mark costs nothing" {
+  tab = open_game()
+  for made in [1, 0] {
+    tab.key_down("m")
+    for _ in 0..3 {
+      tab.key_repeat("m")
+      expect tab.count(css(".mark")) == made
+    }
+
+    tab.key_up("m")
+    expect tab.texts(css("dd")) == ["16", "3", "0 pings"]
+  }
+}
+
+test "choosing a mark moves the boat and the sight, except while a hook is going down" {
+  tab = open_lake_40()
+  mark_at(tab, [(26, 1890)])
+  aim(tab, (5, 900))
+  tab.click("Lower hook")
+  expect tab.is_disabled("Go to 26 m along, 18.9 m down")
+  wait(3s)
+  expect tab.texts(css("output")) == ["5 m along", "9.0 m down"]
+  tab.click("Go to 26 m along, 18.9 m down")
+  expect tab.texts(css("output")) == ["26 m along", "18.9 m down"]
+}
+
+test "marks can change until a hook lands, so they don't tell whether it has won" {
+  (position, is_over) = each((56, true), (40, false))
+  tab = open_game()
+  aim(tab, (position, 1500))
+  tab.press("h")
+  for made in [1, 0, 1] {
+    tab.click(if made == 1 { "Mark vane" } else { "Remove mark" })
+    expect tab.count(css(".mark")) == made
+  }
+
+  wait(3s)
+  expect tab.is_disabled("Remove mark") == is_over
+  tab.press("m")
+  expect tab.count(css(".mark")) == (if is_over { 1 } else { 0 })
+}
+
+test "a mark that's removed in one tab stays removed in both" {
+  set_time_limit(120s)
+  first = open_lake_40()
+  second = open_game()
+  mark_at(first, [(26, 1890)])
+  wait(1s)
+  expect places(second) == ["26 m along, 18.9 m down"]
+  aim(second, (26, 1890))
+  second.click("Remove mark")
+  mark_at(first, [(39, 2410)])
+  wait(1s)
+  for tab in [first, second] { expect places(tab) == ["39 m along, 24.1 m down"] }
+  for tab in [first, second] {
+    tab.reload()
+    expect places(tab) == ["39 m along, 24.1 m down"]
+  }
+}
+
+test "the button does what it says, even if another tab has just done the same" {
+  (unmarked, marked) = (`{"marks": []}`, `{"marks": [{"position": 30, "depth": 1500}]}`)
+  (button, made) = each(("Mark vane", 1), ("Remove mark", 0))
+  tab = resume_game(if made == 1 { unmarked } else { marked })
+  tab.store(:local, "voyage", if made == 1 { marked } else { unmarked }, is_heard: false)
+  tab.click(button)
+  expect places(tab).size == made
+  tab.reload()
+  expect places(tab).size == made
+}
+
+test "no mark is made in a search that another tab has just ended" {
+  tab = open_game()
+  tab.store(:local, "voyage", `{"hooks": [56], "marks": []}`, is_heard: false)
+  tab.click("Mark vane")
+  expect tab.is_visible("Next lake") and tab.is_visible("No marks yet.")
+}
+
+test "the next lake has no marks" {
+  tab = open_game()
+  mark_at(tab, [(86, 1520)])
+  hook_from(tab, 56)
+  expect tab.count(css(".mark")) == 1
+  tab.click("Next lake")
+  expect tab.count(css(".mark")) == 0 and tab.is_visible("No marks yet.")
+}
+
+// The last version of the page that had no marks wrote this.
+const old_save = `{"lake":40,"laps":0,"earlier_bells":39,"pings":[7,21,36,50,64,79,93],"hooks":[],"discounted":[{"ping":2,"echo":3}],"lake_fingerprint":1451304322,"log_fingerprint":1337126544}`
+
+test "a save from before there were marks opens with none, and loses nothing" {
+  tab = resume_game(old_save)
+  expect tab.texts(css("#tally")) == ["Lake 40 · 4 weathervanes · 39 bells raised"]
+  expect tab.texts(css(".logbook td:nth-child(2)"))
+    == ["7 m", "21 m", "36 m", "50 m", "64 m", "79 m", "93 m"]
+  expect tab.texts(css(".logbook td:nth-child(5)")) == ["0", "0", "1", "0", "0", "0", "0"]
+  expect tab.is_visible("No marks yet.")
+}
