@@ -45,20 +45,21 @@ pub live studied_ping = @hunt.log.get(@studied)
 pub live picked_id = @picked.map(echo => EchoId { ping: @studied, echo })
 pub live picked_echo = if @picked_id is some(id) { @hunt.echo(id) } else { none }
 
-live arcs = survey.arcs(@hunt.log, @hunt.discounted)
+live arcs = survey.arcs(@hunt.log, @hunt.discounted, @hunt.marks)
+pub live set_aside = @arcs.filter(arc => arc.is_set_aside).map(arc => arc.id)
 
 // The newest ping's arcs aren't part of the chart until its wave has passed.
-live charted_pings = @hunt.log.size - (if @pinged_at is none { 0 } else { 1 })
-live charted_arcs = @arcs.filter(arc => arc.id.ping < @charted_pings)
-live shown_arcs = @arcs.filter(arc => not @hidden_voices.has(arc.blip.voice))
-pub live settled_arcs = @shown_arcs.filter(arc => arc.id.ping < @charted_pings)
-pub live spreading_arcs = @shown_arcs.filter(arc => arc.id.ping == @charted_pings)
+live heard_pings = @hunt.log.size - (if @pinged_at is none { 0 } else { 1 })
+pub live heard_arcs = @arcs.filter(arc => arc.id.ping < @heard_pings)
+live shown_arcs = @arcs.filter(arc => not arc.is_set_aside and not @hidden_voices.has(arc.blip.voice))
+pub live settled_arcs = @shown_arcs.filter(arc => arc.id.ping < @heard_pings)
+pub live spreading_arcs = @shown_arcs.filter(arc => arc.id.ping == @heard_pings)
 
 // Metal isn't sketched, since finding it is the player's job.
-pub live sketches = [Material.mud, Material.stone].map(voice => sketch.of(@charted_arcs, voice))
+pub live sketches = [Material.mud, Material.stone].map(voice => sketch.of(@heard_arcs, voice))
 
 live sight = Mark { position: @position, depth: @sight_depth }
-pub live arcs_in_sight = survey.ringing_through(@charted_arcs, @sight.point())
+pub live arcs_in_sight = survey.ringing_through(@heard_arcs, @sight.point())
 pub live mark_in_sight = marks.nearest(@hunt.marks, @sight.point())
 
 pub live bells_raised = voyage.bells_raised(@hunt, @expedition.earlier_bells)

@@ -3,25 +3,38 @@ import fields
 import extra/data_table
 import ./game
 import ./marks { Mark }
+import ./survey { Arc }
 import ./wording
 
-data Entry { index: Int, place: Text }
+data Entry { index: Int, place: Text, set_aside: Text }
 Entry is fields.Fields
 
-fn entries(listed: [Mark]) -> List<Entry> {
-  List.filled_by(listed.size, index => Entry { index, place: wording.place(listed[index]) })
+fn entries(listed: [Mark], arcs: [Arc]) -> List<Entry> {
+  List.filled_by(listed.size, index => Entry {
+    index,
+    place: wording.place(listed[index]),
+    set_aside: survey.ringing_through(arcs, listed[index].point()).size.with_noun("arc"),
+  })
 }
 
 pub view MarkList() {
-  live columns = [data_table.column("place", "Place", sortable: false)]
+  live columns = [
+    data_table.column("place", "Place", sortable: false),
+    data_table.column("set_aside", "Sets aside", sortable: false, numeric: true),
+  ]
   live listed = marks.in_order(game.hunt.marks)
-  live rows = entries(@listed)
+  live rows = entries(@listed, game.heard_arcs)
   live table = data_table.table(@rows, entry => entry.place, @columns)
 
   <section class="panel mark-list">
     <h2>"Marks"</h2>
     <data_table.Table table={@table} label="Marks" empty="No marks yet." cards={false}>
-      view cell(entry, _field) {
+      view cell(entry, field) {
+        if field != "place" {
+          "{@table.cell_text(entry, field)}"
+          return
+        }
+
         mark = @listed.get(entry.index) else return
         <button
           class="plain row-link"

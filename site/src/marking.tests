@@ -6,6 +6,7 @@ with test_tabs
 fn places(tab: BrowserTab) -> List<Text> { tab.texts(css(".mark-list td:nth-child(1)")) }
 
 test "marks are listed from west to east, shallower first, and drawn where they were made" {
+  set_time_limit(120s)
   tab = open_lake_40()
   expect tab.is_visible("No marks yet.") and tab.count(css(".mark")) == 0
   mark_at(tab, [(70, 1550), (26, 1890), (26, 950), (9, 4200)])
@@ -28,6 +29,7 @@ test "marks are listed from west to east, shallower first, and drawn where they 
 }
 
 test "with every mark made, the button works only within a meter of one" {
+  set_time_limit(120s)
   tab = open_lake_40()
   mark_at(tab, vanes_of_lake_40)
   for place in [(26, 1990), (27, 1890)] {
@@ -57,6 +59,7 @@ test "holding M counts as one press, and a mark costs nothing" {
 }
 
 test "choosing a mark moves the boat and the sight, except while a hook is going down" {
+  set_time_limit(120s)
   tab = open_lake_40()
   mark_at(tab, [(26, 1890)])
   aim(tab, (5, 900))

@@ -9,6 +9,8 @@ import ./search { Ping }
 import ./survey { Arc }
 import ./voices { tint }
 
+const grey = "160 165 170"
+
 fn stroke_half_circle(pen: Pen, x: F64, radius: F64, color: Str, width: F64) {
   pen.stroke_style = color
   pen.line_width = width
@@ -20,7 +22,7 @@ fn stroke_half_circle(pen: Pen, x: F64, radius: F64, color: Str, width: F64) {
 }
 
 pub fn draw_arc(pen: Pen, arc: Arc, opacity: F64, width: F64) {
-  color = "rgb({tint(arc.blip.voice)} / {opacity})"
+  color = "rgb({if arc.is_set_aside { grey } else { tint(arc.blip.voice) }} / {opacity})"
   stroke_half_circle(pen, F64(arc.center), in_meters(arc.blip.range), color, width)
 }
 

@@ -10,7 +10,7 @@ const radius = 1.1
 
 pub fn draw(pen: Pen, x: F64, depth: F64, agreeing: [Arc]) {
   for arc in agreeing { paint_arcs.draw_arc(pen, arc, 0.85, 0.17) }
-  if survey.ping_count(agreeing) >= survey.convincing {
+  if survey.agreement(agreeing).charted >= survey.convincing {
     halo(pen, x, depth, 4.0, tint(:metal), 0.6)
   }
 

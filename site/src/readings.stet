@@ -4,15 +4,18 @@ import ./game
 import ./survey
 
 pub view Readings() {
-  live agreeing = survey.ping_count(game.arcs_in_sight)
+  live agreeing = survey.agreement(game.arcs_in_sight)
 
   <div class="panel">
     <dl>
       <div><dt>"Pings left"</dt><dd id="pings-left">{game.hunt.pings_left()}</dd></div>
       <div><dt>"Hooks left"</dt><dd id="hooks-left">{game.hunt.hooks_left()}</dd></div>
-      <div class.convincing={@agreeing >= survey.convincing}>
+      <div class.convincing={@agreeing.charted >= survey.convincing}>
         <dt>"Gold at the sight"</dt>
-        <dd id="agreeing">{@agreeing.with_noun("ping")}</dd>
+        <dd id="agreeing">
+          {@agreeing.charted.with_noun("ping")}
+          if @agreeing.set_aside > 0 { <small>", {@agreeing.set_aside} set aside"</small> }
+        </dd>
       </div>
     </dl>
     <div class="buttons">

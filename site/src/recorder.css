@@ -15,6 +15,7 @@ label { display: flex; align-items: center; gap: 0.4rem; min-height: 0; font-siz
 
 path { fill: currentColor; fill-opacity: 0.55; stroke: currentColor; vector-effect: non-scaling-stroke; }
 path.discounted { color: #7b8b98; fill: none; stroke-dasharray: 2 2; }
+path.set-aside { color: var(--marked); fill: var(--marked); fill-opacity: 0.3; }
 path.picked { color: white; fill-opacity: 1; }
 
 .axis { grid-column: 2; position: relative; height: 1rem; }

@@ -87,10 +87,12 @@ view Lane(voice: Material) {
     if game.studied_ping is some(ping) {
       for i, echo in ping.echoes key i {
         if echo.blip.voice != voice { continue }
+        id = EchoId { ping: game.studied, echo: i }
         <path
           d={outline(echo.blip)}
           class.picked={game.picked == i}
-          class.discounted={game.hunt.discounted.has(EchoId { ping: game.studied, echo: i })}
+          class.discounted={game.hunt.discounted.has(id)}
+          class.set-aside={game.set_aside.has(id)}
         />
       }
     }

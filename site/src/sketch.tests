@@ -35,7 +35,7 @@ test "six even pings fix nine in ten of the corners that three of them hear, and
     var hunt = Search(Lake(number))
     for i in 1..=6 { _ = hunt.ping(14 * i) }
     corners = hunt.lake.scene.corners.filter(corner => corner.material == voice)
-    found = of(survey.arcs(hunt.log, []), voice).fixes
+    found = of(survey.arcs(hunt.log, [], []), voice).fixes
     fixes += found.size
     invented += found.count(fix => not corners.any(corner => is_on(fix, corner)))
     for corner in corners {

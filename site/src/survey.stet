@@ -2,14 +2,19 @@
 import ./boat { Position, afloat }
 import ./echoes { Blip }
 import ./geometry { Point, distance }
+import ./marks { Mark }
 import ./scene { Material }
 import ./search { EchoId, Ping }
 
 // All the places that an echo could have come from, if it bounced once.
-pub data Arc { id: EchoId, center: Position, blip: Blip }
+pub data Arc { id: EchoId, center: Position, blip: Blip, is_set_aside: Bool = false }
 
-// There's an arc for each echo that hasn't been discounted.
-pub fn arcs(log: [Ping], discounted: [EchoId]) -> List<Arc> {
+// There's an arc for each echo that hasn't been discounted, and it's either charted or set aside.
+pub fn arcs(log: [Ping], discounted: [EchoId], marks: [Mark]) -> List<Arc> {
+  claim every arc in result {
+    arc.is_set_aside == any mark in marks { arc.rings_at(mark.point()) }
+  }
+
   claim every arc in result { not discounted.has(arc.id) }
   claim every arc in result { is_logged(arc, log) }
   claim every i, ping in log {
@@ -23,7 +28,8 @@ pub fn arcs(log: [Ping], discounted: [EchoId]) -> List<Arc> {
     for j, echo in ping.echoes {
       id = EchoId { ping: i, echo: j }
       if not discounted.has(id) {
-        found.push(Arc { id, center: ping.position, blip: echo.blip })
+        arc = Arc { id, center: ping.position, blip: echo.blip }
+        found.push(Arc { ..arc, is_set_aside: marks.any(mark => arc.rings_at(mark.point())) })
       }
     }
   }
@@ -48,19 +54,29 @@ pub const convincing = 3
 const near_enough = 40
 
 pub fn ringing_through(charted: [Arc], point: Point) -> List<Arc> {
-  charted.filter(arc => arc.blip.voice == :metal and arc.passes(point))
+  charted.filter(arc => arc.rings_at(point))
 }
 
-fn Arc.passes(self, point: Point) -> Bool {
-  (distance(afloat(@center), point.fine()) - @blip.range).abs() <= near_enough
+// The sight and the marks both go by this.
+fn Arc.rings_at(self, point: Point) -> Bool {
+  @blip.voice == :metal
+    and (distance(afloat(@center), point.fine()) - @blip.range).abs() <= near_enough
 }
 
-pub fn ping_count(charted: [Arc]) -> Int { Set.of(charted.map(arc => arc.id.ping)).size }
+// How many pings have a charted arc in some place, and how many others have only set-aside ones.
+pub data Agreement { charted: Int, set_aside: Int }
+
+pub fn agreement(meeting: [Arc]) -> Agreement {
+  charted = ping_count(meeting.filter(arc => not arc.is_set_aside))
+  Agreement { charted, set_aside: ping_count(meeting) - charted }
+}
+
+fn ping_count(charted: [Arc]) -> Int { Set.of(charted.map(arc => arc.id.ping)).size }
 
 // Which of a ping's echoes is meant by a point in one voice's lane of the trace. A blip that's
 // drawn there comes before one that's only nearer, since a ghost's may spread round the bell's.
 pub fn echo_at(ping: Ping, voice: Material, range: Int, level: Int) -> Int? {
-  in_voice = arcs([ping], []).filter(arc => arc.blip.voice == voice)
+  in_voice = arcs([ping], [], []).filter(arc => arc.blip.voice == voice)
   in_voice.min_by(
     arc => (not covers(arc.blip, range, level), (arc.blip.range - range).abs())
   )?.id.echo

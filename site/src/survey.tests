@@ -4,16 +4,53 @@ import ./search { Search }
 test "the arcs of every ping that hears the bell agree on it, until they're discounted" {
   var hunt = Search(Lake(1))
   for position in [50, 62, 56] { _ = hunt.ping(position) }
-  agreeing = ringing_through(arcs(hunt.log, []), hunt.lake.crown)
+  agreeing = ringing_through(arcs(hunt.log, [], []), hunt.lake.crown)
   expect agreeing.map(arc => (Int(arc.center), arc.blip.range))
     == [(50, 3171), (62, 3171), (56, 3114)]
 
-  fewer = arcs(hunt.log, [agreeing[1].id])
+  fewer = arcs(hunt.log, [agreeing[1].id], [])
   expect fewer.size == hunt.log.sum(ping => ping.echoes.size) - 1
   expect ping_count(ringing_through(fewer, hunt.lake.crown)) == 2
 
   // A ping can't agree with itself.
   expect ping_count([agreeing[0], agreeing[0]]) == 1
+}
+
+fn lake_40() -> Search {
+  var hunt = Search(Lake(40))
+  for position in [7, 21, 36, 50, 64, 79, 93] { expect hunt.ping(position) }
+  hunt
+}
+
+// How many of lake 40's gold arcs are charted with these marks, and how many arcs are set aside.
+fn gold_with(places: [(Int, Int)]) -> (Int, Int) {
+  found = arcs(lake_40().log, [], places.map(((position, depth)) => Mark { position, depth }))
+  (
+    found.count(arc => arc.blip.voice == :metal and not arc.is_set_aside),
+    found.count(arc => arc.is_set_aside),
+  )
+}
+
+expect gold_with([]) == (50, 0)
+expect gold_with([(70, 1550), (26, 1890), (89, 2120), (39, 2410)]) == (26, 24)
+expect gold_with([(39, 2410), (54, 3900)]) == (40, 10)
+
+test "a mark sets aside an arc from 40 cm away, and no further" {
+  var hunt = Search(Lake(1))
+  expect hunt.ping(86)
+
+  // The vane's arc passes 15.2 m under the boat, and the stone eaves' 22.3 m.
+  for (depth, set_aside) in [(1479, 0), (1480, 1), (1560, 1), (1561, 0), (2230, 0)] {
+    found = arcs(hunt.log, [], [Mark { position: 86, depth }])
+    expect found.count(arc => arc.is_set_aside) == set_aside
+  }
+}
+
+test "a ping with both a charted arc and a set-aside one counts as charted" {
+  [first, second, ..] = arcs(lake_40().log, [], []) else panic("the first ping has many echoes")
+  aside = Arc { ..second, is_set_aside: true }
+  expect agreement([first, aside]) == Agreement { charted: 1, set_aside: 0 }
+  expect agreement([aside, aside]) == Agreement { charted: 0, set_aside: 1 }
 }
 
 // Points along one side of a blip, from its foot to its top, on the curve that the recorder draws.
