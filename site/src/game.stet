@@ -112,6 +112,11 @@ pub fn study(index: Int) {
   @picked = none
 }
 
+pub fn study_gold() {
+  id = survey.next_after(@arcs_in_sight, @picked_id) else return
+  (@studied, @picked) = (id.ping, id.echo)
+}
+
 pub fn pick_at(voice: Material, range: Int, level: Int) {
   sent = @studied_ping else return
   @picked = survey.echo_at(sent, voice, range, level)

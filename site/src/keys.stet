@@ -3,7 +3,7 @@ import widgets/shortcuts { Command }
 import ./game
 import ./help
 
-pub type Move = row(Int) | sight(Int) | ping | hook | step_echo(Int) | discount | mark | help
+pub type Move = row(Int) | sight(Int) | ping | hook | step_echo(Int) | study_gold | discount | mark | help
 
 pub const commands: List<Command<Move>> = [
   Command { id: :row(-1), label: "Row west", keys: "left" },
@@ -14,6 +14,7 @@ pub const commands: List<Command<Move>> = [
   Command { id: :hook, label: "Lower the hook", keys: "h" },
   Command { id: :step_echo(-1), label: "Pick an earlier echo", keys: "," },
   Command { id: :step_echo(1), label: "Pick a later echo", keys: "." },
+  Command { id: :study_gold, label: "Pick gold at the sight", keys: "g" },
   Command { id: :discount, label: "Discount or restore it", keys: "d" },
   Command { id: :mark, label: "Mark a vane, or remove it", keys: "m" },
   Command { id: :help, label: "Show this help", keys: "?" },
@@ -30,6 +31,7 @@ pub fn press(event: KeyEvent) {
     :ping => game.ping()
     :hook => game.lower_hook()
     :step_echo(step) => game.step_echo(step)
+    :study_gold => game.study_gold()
     :discount => if not event.repeat { game.toggle_discount() }
     :mark => if not event.repeat { game.toggle_mark() }
     :help => help.open()

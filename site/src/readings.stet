@@ -23,6 +23,9 @@ pub view Readings() {
         <Icon name={icons.diamond}/>
         if game.mark_in_sight is none { "Mark vane" } else { "Remove mark" }
       </button>
+      <button disabled={game.arcs_in_sight.is_empty()} on.click={game.study_gold()}>
+        <Icon name={icons.activity}/>"Study gold here"
+      </button>
     </div>
   </div>
 }

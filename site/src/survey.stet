@@ -73,6 +73,30 @@ pub fn agreement(meeting: [Arc]) -> Agreement {
 
 fn ping_count(charted: [Arc]) -> Int { Set.of(charted.map(arc => arc.id.ping)).size }
 
+// The first of these arcs after the picked echo, or else the very first. A ping's echoes are logged
+// earliest first, so the order is by ping and then by delay.
+pub fn next_after(meeting: [Arc], picked: EchoId?) -> EchoId? {
+  claim (result is none) == meeting.is_empty()
+  claim if result is some(next) { any arc in meeting { arc.id == next } }
+  claim if result is some(next) {
+    if any arc in meeting { is_after(arc.id, picked) } {
+      is_after(next, picked)
+        and every arc in meeting { not (is_after(arc.id, picked) and is_after(next, arc.id)) }
+    } else {
+      every arc in meeting { not is_after(next, arc.id) }
+    }
+  }
+
+  meeting.min_by(arc => {
+    is_passed = picked is some(from) and (arc.id.ping, arc.id.echo) <= (from.ping, from.echo)
+    (is_passed, arc.id.ping, arc.id.echo)
+  })?.id
+}
+
+spec fn is_after(id: EchoId, other: EchoId?) -> Bool {
+  other is some(from) and (id.ping > from.ping or (id.ping == from.ping and id.echo > from.echo))
+}
+
 // Which of a ping's echoes is meant by a point in one voice's lane of the trace. A blip that's
 // drawn there comes before one that's only nearer, since a ghost's may spread round the bell's.
 pub fn echo_at(ping: Ping, voice: Material, range: Int, level: Int) -> Int? {
