@@ -9,6 +9,8 @@
   --line: #1c3345;
   --gold: #ffcd5f;
   --marked: #f58ad8;
+  --right: #7ee6a0;
+  --wrong: #ff8a7a;
   color-scheme: dark;
 }
 

@@ -1,6 +1,8 @@
 // What the page tells the player at each stage of a search.
 import ./geometry { meter }
+import ./lake
 import ./search { Cast, Search }
+import ./verdicts
 import ./wording
 
 pub data Advice { title: Text, detail: Text }
@@ -26,6 +28,17 @@ pub fn on_search(hunt: Search) -> Advice {
 pub fn on_discounts(hunt: Search) -> Text {
   ghosts = hunt.discounted.count(id => hunt.echo(id) is some(echo) and echo.bounced_twice())
   "You discounted {hunt.discounted.size.with_noun("echo", "echoes")}, of which {ghosts} had bounced twice."
+}
+
+pub fn on_marks(hunt: Search) -> List<Text> {
+  score = verdicts.score(hunt) else return []
+  vanes = lake.vane_count(hunt.lake.number).with_noun("weathervane")
+  var said: List<Text> = ["You marked {score.vanes_marked} of {vanes}."]
+  if score.bell_echoes_set_aside > 0 {
+    said.push("Your marks set aside {score.bell_echoes_set_aside} of the bell's echoes.")
+  }
+
+  said
 }
 
 fn resting_place(hunt: Search) -> Text {

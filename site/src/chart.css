@@ -17,6 +17,8 @@ canvas { position: absolute; inset: 0; width: 100%; height: 100%; }
 
 .mark { position: absolute; display: flex; translate: -50% -50%; font-size: clamp(0.85rem, 1.5vw, 1.2rem); color: var(--marked); pointer-events: none; }
 .mark svg { width: 1em; height: 1em; fill: #060e17b0; stroke-width: 3; }
+.mark.right { color: var(--right); }
+.mark.wrong { color: var(--wrong); }
 
 #valley { animation: surface 2.5s; }
 #arcs.faded { opacity: 0.3; transition: opacity 2.5s; }

@@ -9,6 +9,7 @@ import ./paint_hook
 import ./paint_scenery
 import ./paint_sketch
 import ./paint_valley
+import ./verdicts
 
 pub view Chart() {
   var is_dragging = false
@@ -81,12 +82,19 @@ view Rulers() {
 // So are these.
 view Marks() {
   for i, mark in game.hunt.marks key i {
+    verdict = verdicts.on_mark(game.hunt, mark)
     <span
       class="mark"
+      class.right={verdict == :right}
+      class.wrong={verdict == :wrong}
       style.left="{mark.position}%"
       style.top="{percent_down(in_meters(mark.depth))}%"
     >
-      <Icon name={icons.diamond}/>
+      match verdict {
+        none => <Icon name={icons.diamond}/>
+        some(:right) => <Icon name={icons.circle_check}/>
+        some(:wrong) => <Icon name={icons.circle_x}/>
+      }
     </span>
   }
 }

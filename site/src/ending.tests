@@ -1,5 +1,7 @@
 import test_tabs { css, wait }
-import ./playing { hook_from, ink, open_game, pick_ring, ping_from, resume_game }
+import ./playing {
+  hook_from, ink, mark_at, open_game, open_lake_40, pick_ring, ping_from, resume_game,
+}
 
 with test_tabs
 
@@ -45,4 +47,40 @@ test "a tab that wakes to find a later lake finished shows that lake's valley" {
 
   // Lake 1 has a roof here, and lake 2 has open water.
   expect tab.has_text(css("#tally"), "Lake 2 ") and ink(tab, "valley", 50.0, 24.6).a < 255
+}
+
+test "at the end, each mark is shown as right or wrong, and can't be changed" {
+  set_time_limit(120s)
+  tab = open_lake_40()
+  mark_at(tab, [(26, 1890), (26, 1720), (39, 2230), (62, 3190)])
+  tab.click("Lower hook")
+  wait(1900ms)
+  expect tab.count(css(".right, .wrong")) == 0 and not tab.has_text(css("aside"), "You marked")
+  wait(600ms)
+  expect tab.is_visible("The bell is raised")
+  expect tab.is_visible("You marked 1 of 4 weathervanes.")
+  expect tab.is_visible("Your marks set aside 4 of the bell's echoes.")
+
+  tab.press("m")
+  expect tab.texts(css(".mark-list td:nth-child(1)")) == [
+    "26 m along, 17.2 m down Right",
+    "26 m along, 18.9 m down Right",
+    "39 m along, 22.3 m down Wrong",
+    "62 m along, 31.9 m down Wrong",
+  ]
+  expect tab.count(css(`.mark.right[style*="left: 26%"]`)) == 2
+    and tab.count(css(".mark.wrong")) == 2
+
+  tab.click("Next lake")
+  expect tab.has_text(css("#tally"), "Lake 41 ") and tab.is_visible("No marks yet.")
+}
+
+test "the end speaks of marks only if there are some, and of the bell only if they hid it" {
+  is_marked = each(false, true)
+  tab = resume_game(`{"pings": [50], "hooks": [5, 6]}`)
+  if is_marked { mark_at(tab, [(20, 500)]) }
+  hook_from(tab, 7)
+  expect tab.is_visible("You marked 0 of 1 weathervane.") == is_marked
+  expect tab.has_text(css("aside"), "You marked") == is_marked
+  expect not tab.has_text(css("aside"), "Your marks set aside")
 }

@@ -18,6 +18,7 @@ pub view Guide() {
     if game.is_over and not game.hunt.discounted.is_empty() {
       <p>{advice.on_discounts(game.hunt)}</p>
     }
+    for sentence in advice.on_marks(game.hunt) { <p>{sentence}</p> }
     if game.is_over {
       <button class="primary" on.click={game.next_lake()}>"Next lake"</button>
     }

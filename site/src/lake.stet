@@ -73,6 +73,10 @@ pub fn Lake.new(number: LakeNumber) -> Lake {
   }
 }
 
+pub fn Lake.vane_tops(self) -> List<Point> {
+  @scene.parts.filter(part => part.kind == :vane).map(part => part.outline[0])
+}
+
 // A number that changes if anything in the lake is moved.
 pub fn Lake.fingerprint(self) -> u32 {
   var plan = ""

@@ -68,3 +68,6 @@ test "the bell isn't put down a shaft, where only the positions overhead would h
   expect resting_place(scene, 50) is not none
   expect with_bell_under(1, scene, 50) is none
 }
+
+expect Lake(40).vane_tops().map(top => (Int(top.x), Int(top.y))).sorted()
+  == [(2600, 1870), (3900, 2390), (7000, 1530), (8900, 2100)]

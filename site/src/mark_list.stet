@@ -4,6 +4,7 @@ import extra/data_table
 import ./game
 import ./marks { Mark }
 import ./survey { Arc }
+import ./verdicts
 import ./wording
 
 data Entry { index: Int, place: Text, set_aside: Text }
@@ -45,6 +46,9 @@ pub view MarkList() {
         >
           {entry.place}
         </button>
+        if verdicts.on_mark(game.hunt, mark) is some(verdict) {
+          <strong class={verdict.name}>" {verdict.title}"</strong>
+        }
       }
     </data_table.Table>
   </section>

@@ -1,0 +1,2 @@
+.right { color: var(--right); }
+.wrong { color: var(--wrong); }
