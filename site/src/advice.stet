@@ -49,8 +49,10 @@ fn on_miss(cast: Cast) -> Advice {
   (title, lesson) = match cast.struck {
     :mud => ("Only mud", "It has to come within a meter of the bell.")
     :stone => ("A scrape of stone", "The bell lies in the open, on the mud.")
-    :metal =>
-      ("A weathervane", "Vanes ring too, but they stand on roofs. The bell lies on the mud.")
+    :metal => (
+      "A weathervane",
+      "Vanes ring too, but they stand on roofs. Put the sight there, and press Mark vane.",
+    )
   }
 
   Advice {
@@ -75,11 +77,11 @@ fn on_pings(sent: Int, left: Int) -> Advice {
     )
     _ if left == 0 => (
       "That was your last ping",
-      "Put the sight where gold arcs meet just above the green mud, and lower the hook.",
+      "Where gold arcs meet just over a blue roof, press Mark vane to set them aside. Then lower the hook where gold still meets, clear of the roofs.",
     )
     else => (
       "Follow the gold",
-      "Metal rings. Look for three gold arcs that meet just above the green mud, and click there. Over a roof, it's only a weathervane.",
+      "Click where three gold arcs meet. Just over a blue roof, that's a weathervane, so press Mark vane to set its arcs aside. The bell lies clear of the roofs.",
     )
   }
 

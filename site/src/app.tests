@@ -1,5 +1,8 @@
 import test_tabs { css }
-import ./playing { advice, open_game, ping_from }
+import ./playing {
+  advice, aim, hook_from, mark_at, open_game, open_lake_40, ping_from, resume_game,
+  vanes_of_lake_40,
+}
 
 with test_tabs
 
@@ -33,6 +36,40 @@ test "the page fits a phone, where a touch that's interrupted lets go of the boa
   tab.tap("Ping")
   expect tab.is_visible("Ping 1, from 60 m")
   expect not tab.overflows_horizontally(css("html"))
+}
+
+test "the advice and the help teach marking, and don't count on sketched mud" {
+  tab = resume_game(
+    each(
+      `{"pings": [40, 50, 60]}`,
+      `{"lake": 7, "pings": [1, 2, 3, 4, 5, 6, 7]}`,
+      `{"hooks": [86]}`,
+    )
+  )
+  expect advice(tab)[1].contains("press Mark vane") and not advice(tab)[1].contains("green mud")
+  tab.click("How to play")
+  expect tab.has_text(css(".help"), "press Mark vane")
+}
+
+test "the marks, their buttons and their readings fit a phone and the side of a wide screen" {
+  set_time_limit(120s)
+  tab = open_lake_40()
+  mark_at(tab, vanes_of_lake_40)
+  aim(tab, (54, 3900))
+  for is_over in [false, true] {
+    if is_over { hook_from(tab, 62) }
+    for width in [390, 1280] {
+      tab.resize(width, 800)
+      for part in ["html", "#agreeing", ".panel:has(#agreeing)", ".mark-list"] {
+        expect not tab.overflows_horizontally(css(part))
+      }
+
+      for part in [css(".mark-list table"), css("button", text: "Study gold here")] {
+        (box, panel) = (tab.bounding_box(part), tab.bounding_box(css(".mark-list")))
+        expect box.x + box.width <= panel.x + panel.width
+      }
+    }
+  }
 }
 
 test "random clicks and keys don't break the page" {

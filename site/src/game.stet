@@ -51,7 +51,10 @@ pub live set_aside = @arcs.filter(arc => arc.is_set_aside).map(arc => arc.id)
 // The newest ping's arcs aren't part of the chart until its wave has passed.
 live heard_pings = @hunt.log.size - (if @pinged_at is none { 0 } else { 1 })
 pub live heard_arcs = @arcs.filter(arc => arc.id.ping < @heard_pings)
-live shown_arcs = @arcs.filter(arc => not arc.is_set_aside and not @hidden_voices.has(arc.blip.voice))
+
+live shown_arcs =
+  @arcs.filter(arc => not arc.is_set_aside and not @hidden_voices.has(arc.blip.voice))
+
 pub live settled_arcs = @shown_arcs.filter(arc => arc.id.ping < @heard_pings)
 pub live spreading_arcs = @shown_arcs.filter(arc => arc.id.ping == @heard_pings)
 

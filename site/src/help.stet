@@ -26,12 +26,19 @@ pub view Help() {
         <li>
           <strong>"Discount the ghosts. "</strong>
           "An echo that bounced twice comes back late, and draws an arc where nothing may be. Its blip "
-          "on the trace is low and wide. Pick it, and press Discount."
+          "on the trace is low and wide. Pick it, and press Discount. Study gold here picks the blip of "
+          "each gold arc at the sight in turn."
+        </li>
+        <li>
+          <strong>"Mark the weathervanes. "</strong>
+          "They ring too, but they stand on roofs. Put the sight on one and press Mark vane, and its arcs "
+          "are set aside: they leave the chart, and their blips turn pink. They show in grey at the sight, "
+          "since one may be the bell's. You have a mark for each vane, and can remove it again."
         </li>
         <li>
           <strong>"Lower the hook. "</strong>
-          "It sinks straight down from the boat, and catches the bell from within a meter. Weathervanes "
-          "ring too, but they stand on roofs, and the bell lies on the mud. You have three tries."
+          "It sinks straight down from the boat, and catches the bell from within a meter. The bell "
+          "lies in the open, on the mud. You have three tries."
         </li>
       </ol>
       <shortcuts.Sheet class="wide-only" commands={keys.commands}/>

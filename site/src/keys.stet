@@ -3,7 +3,16 @@ import widgets/shortcuts { Command }
 import ./game
 import ./help
 
-pub type Move = row(Int) | sight(Int) | ping | hook | step_echo(Int) | study_gold | discount | mark | help
+pub type Move =
+  | row(Int)
+  | sight(Int)
+  | ping
+  | hook
+  | step_echo(Int)
+  | study_gold
+  | discount
+  | mark
+  | help
 
 pub const commands: List<Command<Move>> = [
   Command { id: :row(-1), label: "Row west", keys: "left" },

@@ -77,7 +77,10 @@ fn ping_count(charted: [Arc]) -> Int { Set.of(charted.map(arc => arc.id.ping)).s
 // earliest first, so the order is by ping and then by delay.
 pub fn next_after(meeting: [Arc], picked: EchoId?) -> EchoId? {
   claim (result is none) == meeting.is_empty()
-  claim if result is some(next) { any arc in meeting { arc.id == next } }
+  claim if result is some(next) {
+    any arc in meeting { arc.id == next }
+  }
+
   claim if result is some(next) {
     if any arc in meeting { is_after(arc.id, picked) } {
       is_after(next, picked)
