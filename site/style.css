@@ -41,6 +41,9 @@ h2 { font-size: 1.25rem; }
 :is(.logbook, .mark-list) tr { --row-background: var(--panel); }
 :is(.logbook, .mark-list) tr:has([aria-current="true"]) { --row-background: #1b3a50; }
 
+/* A dark middle makes a mark stand out from the arcs that cross it. */
+.mark svg { fill: #060e17d0; stroke-width: 3; }
+
 dialog.help { width: min(40rem, 100vw - 1.5rem); max-width: none; background: var(--panel); border: 1px solid var(--line); }
 .help h2 { font-size: 1.4rem; outline: none; }
 .help ol { display: grid; gap: 0.5rem; margin-block: 0.8rem; padding-inline-start: 1.3rem; }

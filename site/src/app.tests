@@ -72,6 +72,22 @@ test "the marks, their buttons and their readings fit a phone and the side of a 
   }
 }
 
+test "the longest reading fits on one line" {
+  set_time_limit(120s)
+  pings = List.filled_by(16, i => "{99 - 2 * i}").join(", ")
+  tab = resume_game("\{\"pings\": [{pings}]}")
+  aim(tab, (86, 1520))
+  for width in [390, 1280] {
+    tab.resize(width, 800)
+    height = tab.bounding_box(css("#agreeing")).height
+    tab.click("Mark vane")
+    expect tab.texts(css("#agreeing")) == ["0 pings, 16 set aside"]
+    expect tab.bounding_box(css("#agreeing")).height.is_near(height, 2.0)
+    expect not tab.overflows_horizontally(css("#agreeing"))
+    tab.click("Remove mark")
+  }
+}
+
 test "random clicks and keys don't break the page" {
   set_time_limit(120s)
   open_game().run_random_steps(40)

@@ -16,7 +16,6 @@ canvas { position: absolute; inset: 0; width: 100%; height: 100%; }
 .down { left: 0.4rem; translate: 0 -120%; }
 
 .mark { position: absolute; display: flex; translate: -50% -50%; font-size: clamp(0.85rem, 1.5vw, 1.2rem); color: var(--marked); pointer-events: none; }
-.mark svg { width: 1em; height: 1em; fill: #060e17b0; stroke-width: 3; }
 .mark.right { color: var(--right); }
 .mark.wrong { color: var(--wrong); }
 
