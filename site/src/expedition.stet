@@ -34,6 +34,7 @@ pub fn Expedition.remove_mark(edit self, unwanted: Mark) { @hunt.remove_mark(unw
 pub fn Expedition.sail_on(edit self) -> Bool {
   claim result == ((old @hunt).outcome() != :searching)
   claim @stage() == (old self).stage() + (if result { 1 } else { 0 })
+  claim if result { @hunt.marks.is_empty() } else { identical(self, old self) }
 
   if @hunt.outcome() == :searching { return false }
   _ = @follow(voyage.after(@hunt, @laps, @earlier_bells))
@@ -46,6 +47,14 @@ pub fn Expedition.sail_on(edit self) -> Bool {
 pub fn Expedition.follow(edit self, kept: Voyage) -> Voyage? {
   claim @stage() == max((old self).stage(), kept.stage())
   claim if kept.stage() < (old self).stage() { result is not none and identical(self, old self) }
+
+  // A mark that the other tab removed stays removed, and a save that has no say loses none.
+  spec has_say = kept.marks is not none and kept.was_made_in(old @hunt.lake)
+  claim if kept.stage() > (old self).stage() or (kept.stage() == (old self).stage() and has_say) {
+    every mark in @hunt.marks { kept.marks is some(saved) and saved.has(mark) }
+  } else {
+    @hunt.marks == old @hunt.marks
+  }
 
   if kept.stage() < @stage() { return @record() }
   var theirs = kept.replay()

@@ -17,6 +17,10 @@ pub fn Mark.is_within(self, limit: Int, point: Point) -> Bool {
 }
 
 pub fn Mark.squared_distance(self, point: Point) -> Int {
+  spec x = point.x - 100 * @position
+  spec y = point.y - @depth
+  claim result == x * x + y * y
+
   (across, down) = (point.x - @position * meter, point.y - @depth)
   across * across + down * down
 }

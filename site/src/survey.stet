@@ -37,6 +37,28 @@ pub fn arcs(log: [Ping], discounted: [EchoId], marks: [Mark]) -> List<Arc> {
   found
 }
 
+// No echo is both charted and set aside, and the order of the marks and discounts has no say in
+// which it is.
+pub proof fn order_never_matters(
+  log: [Ping],
+  discounted: [EchoId],
+  marks: [Mark],
+  other_discounted: [EchoId],
+  other_marks: [Mark],
+) {
+  require every id: EchoId { discounted.has(id) == other_discounted.has(id) }
+  require every mark: Mark { marks.has(mark) == other_marks.has(mark) }
+
+  spec ours = arcs(log, discounted, marks)
+  spec theirs = arcs(log, other_discounted, other_marks)
+  claim every arc in ours { theirs.has(arc) }
+  claim every arc in ours {
+    every other in theirs {
+      if arc.id == other.id { arc == other }
+    }
+  }
+}
+
 // The arc has its own echo's blip, and is centered on the place that the ping was sent from.
 spec fn is_logged(arc: Arc, log: [Ping]) -> Bool {
   ping = log.get(arc.id.ping) else return false
@@ -59,6 +81,10 @@ pub fn ringing_through(charted: [Arc], point: Point) -> List<Arc> {
 
 // The sight and the marks both go by this.
 fn Arc.rings_at(self, point: Point) -> Bool {
+  claim result
+    == (@blip.voice == :metal
+      and -40 <= distance(afloat(@center), point.fine()) - @blip.range <= 40)
+
   @blip.voice == :metal
     and (distance(afloat(@center), point.fine()) - @blip.range).abs() <= near_enough
 }

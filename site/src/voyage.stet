@@ -57,6 +57,7 @@ fn fingerprint_of(log: [Ping]) -> u32 {
 // The hooks go last, since one of them may end the search.
 pub fn Voyage.replay(self) -> Search {
   claim result.lake.number == @lake
+  claim every mark in result.marks { @marks is some(saved) and saved.has(mark) }
 
   var hunt = Search(Lake(@lake))
 
