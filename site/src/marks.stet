@@ -9,7 +9,11 @@ pub Mark is Json
 // From this near, the sight removes a mark and can't make another.
 pub const reach = 1 * meter
 
-pub fn Mark.point(self) -> Point { Point { x: @position * meter, y: @depth } }
+pub fn Mark.point(self) -> Point {
+  claim result.x == 100 * @position and result.y == @depth
+
+  Point { x: @position * meter, y: @depth }
+}
 
 // This is exact, where `geometry.distance` would round a place that's just too far into reach.
 pub fn Mark.is_within(self, limit: Int, point: Point) -> Bool {
