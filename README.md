@@ -16,8 +16,8 @@ tried in Chromium.
    cross. The gold arcs come from metal, and are left to you. The sight counts the pings whose gold
    arcs pass through it.
 3. **Discount the ghosts.** An echo that bounced twice leaves a low, wide blip on the trace.
-   Double-click it to take its arc off the chart. The log opens any earlier trace.
-   To get from an arc to its blip, put the sight on it and press Study gold here, or G.
+   Double-click it to take its arc off the chart. The log opens any earlier trace. To get from a gold
+   arc to its blip, put the sight on it and press Study gold here, or G.
 4. **Mark the weathervanes.** They ring too, but they stand on roofs. Put the sight where gold arcs meet
    over a roof, and press Mark vane, or M. That sets those arcs aside, and their false crossings go too.
 5. **Lower the hook** within a meter of the bell, which lies in the open, on the mud.
@@ -45,8 +45,9 @@ start again, close them all before you clear the site's data.
 - **Study gold here** goes through the gold arcs at the sight, set aside or not, by ping and then by delay.
   It takes the first after the picked echo, goes round at the end, and skips discounted echoes.
 - **The end.** Marks can change until the search is shown to be over, so they still can while the last hook
-  is going down. Then a mark is right if it's at most 1.5 m from a weathervane's top. If there are any
-  marks, the page says how many vanes were marked, and how many of the bell's direct echoes were set aside.
+  is going down. Another tab shows the end at once, and still takes in those last changes. At the end a mark
+  is right if it's at most 1.5 m from a weathervane's top. If there are any marks, right or wrong, the page
+  says how many vanes were marked, and whether any of the bell's direct echoes were set aside.
 - **Saving.** Marks are saved at once, and are dropped only when their search is. Between tabs, the newer
   save's marks win. A save from before there were marks opens with none, and takes none from an open tab.
 
@@ -93,6 +94,23 @@ start again, close them all before you clear the site's data.
 - Only tested: that nearer double bounces are lower too, on every ping of every lake. The colors and
   shapes that the page draws are tested on a few pings of lake 1.
 
+**Marks only set arcs aside, and give nothing away** (`marks.stet`, `search.stet`, `survey.stet`,
+`verdicts.stet`).
+- Proved: a mark is taken just when the lake has one to spare and no other is within 1 m, wherever the vanes
+  are and whatever the hooks have done. Making or removing one changes nothing else in the search, and no
+  ping, hook or discount changes the marks. The one that the sight would remove is the nearest, with ties
+  settled as above.
+- Proved: every logged echo is exactly one of charted, set aside and discounted. It's set aside just if it's
+  gold, isn't discounted and passes within 40 cm of a mark, whatever order the marks and discounts came in.
+- Proved: a mark has no verdict, and the marks have no score, until the search is over. Then it's right just
+  if it's within 1.5 m of a vane's top. Finding the tops, and the two counts at the end, are only tested.
+- Proved: once a tab has taken in a save that has marks for its lake, it has no mark that the save lacks. Any
+  other save of that lake, or of an earlier one, leaves its marks as they were. Going on to the next lake
+  leaves none. That all of a save's marks come back is only tested.
+- Proved: the rule that sorts the list, and the one by which G chooses among the arcs that it's given.
+- Only tested: that the page goes by those rules, shows no verdict while a hook is going down, and refuses to
+  change a mark once the end is shown. So are the counts in the list and at the sight.
+
 **The log keeps every ping in order** (`search.stet`, `expedition.stet`, `app.stet`).
 - Proved: a ping goes on the end of the log with all that it heard. One from a new place is never
   refused while the search is on and has pings left. Hooks and discounts don't change the log.
@@ -119,9 +137,9 @@ start again, close them all before you clear the site's data.
 **The bell doesn't move under a saved search** (`voyage.stet`, `released_lakes.txt`).
 - Tested: all 365 lakes are the ones that were released.
 - Checked on every load, and tested: a save has fingerprints of its lake and its echoes. If the lake
-  differs, its search starts again. If only the echoes do, the pings and hooks are kept and the discounts
-  are dropped, since they could fall on the wrong echoes. A save from before the fingerprints loses its
-  discounts in the same way.
+  differs, its search starts again. If only the echoes do, the pings, hooks and marks are kept and the
+  discounts are dropped, since they could fall on the wrong echoes. A save from before the fingerprints
+  loses its discounts in the same way.
 
 The sketch is a guess, which ghosts and chance crossings can fool. It's only tested, as are the sight,
 the drawing, the controls and which blip a click picks. No test listens to the sound.
@@ -135,12 +153,12 @@ It's all in site/src.
 | geometry, scene, buildings, village, boat, lake | The hidden valley, and where the bell goes |
 | blocking | A proof that only a solid blocks a line |
 | routes, reflection, echoes | The first proposes paths for sound, and the others decide which are real |
-| search, expedition, voyage | A search's rules, what the page may do to it, and what's saved |
-| survey, sketch, advice, wording, voices | What the player is shown and told |
+| search, marks, expedition, voyage | A search's rules, what the page may do to it, and what's saved |
+| survey, sketch, verdicts, advice, wording, voices | What the player is shown and told |
 | game, keys, sounds | The page's state, and what acts on it |
-| app, chart, controls, recorder, logbook, readings, guide, help | The views |
+| app, chart, controls, recorder, logbook, mark_list, readings, guide, help | The views |
 | motion, paint and paint_… | The canvases |
 
-The page uses Stet's look, icons, dialog and shortcuts, and extra/data_table for the log. It leaves out
-extra/zoomable, because dragging the chart and the arrow keys already row the boat. It has no toasts or
-tooltips, because a hook's result and each hint need to stay on the screen.
+The page uses Stet's look, icons, dialog and shortcuts, and extra/data_table for the log and the marks. It
+leaves out extra/zoomable, because dragging the chart and the arrow keys already row the boat. It has no
+toasts or tooltips, because a hook's result and each hint need to stay on the screen.
