@@ -8,6 +8,13 @@ tried in Chromium.
     stet test           # runs the tests, of which the page's need Chromium
     stet prove          # proves the claims
 
+## An open question
+
+**Should the bell answer a knock through a roof or a bank?** The ticket for knocks asks for an echo from
+every miss within 10 m. SPEC.md says that every echo follows an unblocked path, and the ticket doesn't lift
+that. So a knock gets no echo if something solid is in the way, as at 53 m in lake 1, where the hook stops on
+a roof 5.5 m from the bell. That silences 716 of the 5,389 near misses in the 365 lakes.
+
 ## How to play
 
 1. **Row and ping.** Click or drag on the lake, or use the sliders or the arrow keys. Then press Ping,
@@ -20,7 +27,8 @@ tried in Chromium.
    arc to its blip, put the sight on it and press Study gold here, or G.
 4. **Mark the weathervanes.** They ring too, but they stand on roofs. Put the sight where gold arcs meet
    over a roof, and press Mark vane, or M. That sets those arcs aside, and their false crossings go too.
-5. **Lower the hook** within a meter of the bell, which lies in the open, on the mud.
+5. **Lower the hook** within a meter of the bell, which lies in the open, on the mud. If it just misses, the
+   bell may echo its knock. The top of the bell is then somewhere on the gold circle around the hook's cross.
 
 At the end the valley is revealed, and any blip will show the path that it really took. There are
 365 lakes. The first has one weathervane and allows 16 pings, and from the seventh there are four
@@ -51,11 +59,27 @@ start again, close them all before you clear the site's data.
 - **Saving.** Marks are saved at once, and are dropped only when their search is. Between tabs, the newer
   save's marks win. A save from before there were marks opens with none, and takes none from an open tab.
 
+## Knocks
+
+- **The echo.** A hook knocks as it lands, on mud, stone or a weathervane alike. If it has missed, the bell
+  answers when its top is at most 10 m away, with only water on the straight line between them. That's measured
+  from where the hook stopped, and rounded down to a centimeter. Nothing else answers, and there are no double
+  bounces. So silence means that the bell is either further off or hidden.
+- **What's shown.** The advice for that miss ends with the distance, as in "The bell echoes the knock from 4.0 m
+  away." The chart has a bold gold circle of that radius around the hook's cross, until the next lake, whichever
+  arcs are hidden. The last hook gets its circle too, but the closing message doesn't mention it.
+- **When.** Both appear as the hook lands. A reload or another tab doesn't show a hook going down, so there it
+  has landed at once, with its cross, its advice and its circle.
+- **A knock isn't a ping.** It costs none, has no row in the log and no blip, and can't be discounted or set
+  aside. The sight and the sketch don't count it.
+- **Saving.** A knock is worked out again from the saved hook, so misses in older saves get theirs too.
+
 ## Limits
 
 - **The foot of a wall sends no echo,** though in real water that right angle would be loud.
 - **Every joint in the ground scatters sound,** as a corner does, even the 60 in the 365 lakes that are
   dead straight. Their arcs still pass through real mud.
+- **A knock's circle is cut off at the chart's edge,** as an arc is. The bell is always on the part that shows.
 - **There's no message when a save can't be used.** One that's damaged starts again at lake 1, and one
   from another version may lose its discounts or its search.
 - **Tabs agree unless they move at the same instant.** Then each lists its own ping first, and a reload
