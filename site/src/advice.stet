@@ -55,10 +55,12 @@ fn on_miss(cast: Cast) -> Advice {
     )
   }
 
-  Advice {
-    title,
-    detail: "Your hook at {cast.position} m stopped {wording.length(cast.depth)} down. {lesson}",
+  var detail = "Your hook at {cast.position} m stopped {wording.length(cast.depth)} down. {lesson}"
+  if cast.echo_range is some(range) {
+    detail.add(" The bell echoes the knock from {wording.length(range)} away.")
   }
+
+  Advice { title, detail }
 }
 
 fn on_pings(sent: Int, left: Int) -> Advice {

@@ -1,5 +1,5 @@
 // Where the boat can be, and what a hook that's lowered from it does.
-import ./geometry { FinePoint, Point, meter }
+import ./geometry { FinePoint, Point, distance, meter }
 import ./scene { Material, Scene, bedrock }
 
 // The boat stops at whole meters from the west shore.
@@ -12,6 +12,9 @@ pub type SightDepth = Int where shallowest_sight <= it <= deepest_sight
 
 // The hook can swing this far to either side.
 pub const hook_reach = 1 * meter
+
+// The bell echoes a hook's knock from this far away.
+const knock_reach = 10 * meter
 
 pub fn afloat(position: Position) -> FinePoint {
   claim result.x == position * 100_000 and result.y == 0
@@ -58,4 +61,12 @@ pub fn bottom(scene: Scene, position: Position) -> Material {
   below = under(position, sounding(scene, position) + 1)
   scene.solids.last_where(solid => not solid.shape.lets_pass(boat, below))?.material
     else panic("there's ground under every position")
+}
+
+// The range of the bell's answer to a hook that has landed at this depth. Like any other echo, it
+// needs open water all the way.
+pub fn knock_echo(scene: Scene, position: Position, depth: Int, crown: Point) -> Int? {
+  stop = under(position, depth)
+  range = distance(stop, crown.fine())
+  if range <= knock_reach and scene.is_clear(stop, crown.fine()) { range } else { none }
 }

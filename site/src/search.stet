@@ -1,6 +1,6 @@
 // One search of one lake: its log of pings, its hooks, and the player's discounts and marks.
 import json { Json }
-import ./boat { Position, afloat, bottom, can_hook, has_way_to, sounding }
+import ./boat { Position, afloat, bottom, can_hook, has_way_to, knock_echo, sounding }
 import ./echoes { Echo, is_honest, is_real, listen }
 import ./lake { Lake, LakeNumber, vane_count }
 import ./marks { Mark, nearest }
@@ -18,7 +18,14 @@ table ping_allowance(number: LakeNumber) -> Int {
 pub data Ping { position: Position, echoes: List<Echo> }
 
 // A hook that has been lowered, the depth at which it stopped, and what stopped it.
-pub data Cast { position: Position, depth: Int, struck: Material, has_bell: Bool }
+pub data Cast {
+  position: Position,
+  depth: Int,
+  struck: Material,
+  has_bell: Bool,
+  // How far away the bell is, if it echoed the hook's knock.
+  echo_range: Int? = none,
+}
 
 // An index into the log, and one into that ping's echoes.
 pub data EchoId { ping: Int, echo: Int }
@@ -111,11 +118,13 @@ pub fn Search.cast_from(self, position: Position) -> Cast {
     return Cast { position, depth: @lake.crown.y, struck: :metal, has_bell: true }
   }
 
+  depth = sounding(@lake.scene, position)
   Cast {
     position,
-    depth: sounding(@lake.scene, position),
+    depth,
     struck: bottom(@lake.scene, position),
     has_bell: false,
+    echo_range: knock_echo(@lake.scene, position, depth, @lake.crown),
   }
 }
 
