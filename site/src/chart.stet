@@ -51,6 +51,7 @@ pub view Chart() {
       ></canvas>
     }
     <canvas id="arcs" class.faded={game.is_over} width="2000" height="1040"></canvas>
+    <Knocks/>
     <Marks/>
     <canvas
       id="moving"
@@ -97,6 +98,17 @@ view Marks() {
       }
     </span>
   }
+}
+
+// And so are the circles of the knocks that the bell echoed. They don't fade with the arcs at the
+// end, since the last hook's only appears then.
+view Knocks() {
+  <svg class="knocks" viewBox="0 {-sky_height} {chart_width} {chart_height}">
+    for cast in game.hunt.casts key cast.position {
+      range = cast.echo_range else continue
+      <circle cx={Int(cast.position)} cy={in_meters(cast.depth)} r={in_meters(range)}/>
+    }
+  </svg>
 }
 
 fn percent_down(depth: F64) -> F64 { (depth + sky_height) * 100.0 / chart_height }

@@ -1,19 +1,31 @@
-import test_tabs { wait }
-import ./playing { advice, hook_from, open_game, open_lake_40, resume_game }
+import test_tabs { BrowserTab, css, wait }
+import ./playing { advice, aim, hook_from, ink, open_game, open_lake_40, resume_game }
 
 with test_tabs
+
+const circle = css(".knocks circle")
+
+// Each circle's center and radius, in meters.
+fn circles(tab: BrowserTab) -> List<Text> {
+  List.filled_by(tab.count(circle), i => {
+    one = css(".knocks circle:nth-of-type({i + 1})")
+    values = ["cx", "cy", "r"].filter_map(name => tab.attribute(one, name))
+    "({values[0]}, {values[1]}) {values[2]}"
+  })
+}
 
 test "a near miss is answered once the hook lands, and no sooner" {
   tab = open_lake_40()
   tab.type("Boat", "59")
   tab.click("Lower hook")
   wait(1900ms)
-  expect not tab.screen().contains("knock")
+  expect not tab.screen().contains("knock") and circles(tab) == []
   wait(200ms)
   expect advice(tab) == [
     "Only mud",
     "Your hook at 59 m stopped 34.6 m down. It has to come within a meter of the bell. The bell echoes the knock from 4.0 m away.",
   ]
+  expect circles(tab) == ["(59, 34.6) 4.03"]
 }
 
 test "a hook on stone is answered from 9.04 m, and not from 10.04 m" {
@@ -28,6 +40,7 @@ test "a hook on stone is answered from 9.04 m, and not from 10.04 m" {
     "A scrape of stone",
     "Your hook at 52 m stopped 32.8 m down. The bell lies in the open, on the mud.",
   ]
+  expect circles(tab) == ["(53, 32.8) 9.04"]
 }
 
 test "a hook that's 6 m to the side of the bell, but far above it, isn't answered" {
@@ -35,6 +48,7 @@ test "a hook that's 6 m to the side of the bell, but far above it, isn't answere
   hook_from(tab, 68)
   expect advice(tab)[1]
     == "Your hook at 68 m stopped 21.3 m down. The bell lies in the open, on the mud."
+  expect circles(tab) == []
 }
 
 test "a hook on a weathervane is answered, with no pings sent" {
@@ -44,6 +58,7 @@ test "a hook on a weathervane is answered, with no pings sent" {
     "A weathervane",
     "Your hook at 69 m stopped 18.2 m down. Vanes ring too, but they stand on roofs. Put the sight there, and press Mark vane. The bell echoes the knock from 8.3 m away.",
   ]
+  expect circles(tab) == ["(69, 18.2) 8.34"]
 }
 
 test "a knock isn't answered through a roof, though the bell is only 5.5 m away" {
@@ -51,4 +66,67 @@ test "a knock isn't answered through a roof, though the bell is only 5.5 m away"
   hook_from(tab, 53)
   expect advice(tab)[1]
     == "Your hook at 53 m stopped 26.5 m down. The bell lies in the open, on the mud."
+  expect circles(tab) == []
+}
+
+test "a knock isn't a ping, and its circle outlasts a mark, hidden arcs and the winning hook" {
+  set_time_limit(120s)
+  tab = open_lake_40()
+  rows = tab.texts(css(".logbook tbody tr"))
+  blips = tab.count(css(".lane path"))
+  hook_from(tab, 59)
+  aim(tab, (62, 3190))
+  expect tab.texts(css("dd")) == ["0", "2", "4 pings"]
+  expect rows.size == 7 and tab.texts(css(".logbook tbody tr")) == rows
+  expect blips > 0 and tab.count(css(".lane path")) == blips
+  tab.click("Mark vane")
+  expect tab.texts(css("#agreeing")) == ["0 pings, 4 set aside"]
+  tab.click("Show metal arcs")
+  expect circles(tab) == ["(59, 34.6) 4.03"] and tab.is_visible(circle)
+  hook_from(tab, 61)
+  expect advice(tab)[0] == "The bell is raised" and circles(tab) == ["(59, 34.6) 4.03"]
+}
+
+test "the last hook gets its circle and the usual closing words, and the next lake has none" {
+  set_time_limit(120s)
+  tab = open_lake_40()
+  for position in [53, 65, 59] { hook_from(tab, position) }
+  expect circles(tab) == ["(53, 32.8) 9.04", "(65, 32.7) 3.1", "(59, 34.6) 4.03"]
+  expect advice(tab) == [
+    "The lake keeps its bell",
+    "That was your last hook. The bell lies 62 m along and 31.9 m down.",
+  ]
+  tab.click("Next lake")
+  expect tab.has_text(css("#tally"), "Lake 41 ") and circles(tab) == []
+}
+
+// The page wrote this before there were knocks.
+const older_save = `{"lake":40,"laps":0,"earlier_bells":0,"pings":[7,21,36,50,64,79,93],"hooks":[67],"discounted":[],"marks":[],"lake_fingerprint":1451304322,"log_fingerprint":1337126544}`
+
+test "a miss in an older save gets its circle, and tabs and reloads agree" {
+  set_time_limit(120s)
+  first = resume_game(older_save)
+  expect circles(first) == ["(67, 32.3) 5.01"]
+  expect advice(first)[1].ends_with(" The bell echoes the knock from 5.0 m away.")
+  second = open_game()
+  hook_from(second, 59)
+  for tab in [first, second] {
+    for is_reloaded in [false, true] {
+      if is_reloaded { tab.reload() }
+      expect circles(tab) == ["(67, 32.3) 5.01", "(59, 34.6) 4.03"]
+      expect advice(tab)[1].ends_with(" The bell echoes the knock from 4.0 m away.")
+    }
+  }
+}
+
+test "a circle lies over its hook's cross, on a phone and on a wide screen" {
+  set_time_limit(120s)
+  tab = resume_game(`{"lake": 40, "hooks": [59]}`)
+  tab.resize(each(390, 1280), 800)
+  (chart, ring) = (tab.bounding_box(css(".chart")), tab.bounding_box(circle))
+  scale = chart.width / 100.0
+  expect (ring.x + ring.width / 2.0).is_near(chart.x + 59.0 * scale, 0.5)
+  expect (ring.y + ring.height / 2.0).is_near(chart.y + (9.0 + 34.6) * scale, 0.5)
+  expect ring.width.is_near(8.06 * scale, 0.5) and ring.height.is_near(8.06 * scale, 0.5)
+  expect ink(tab, "arcs", 59.0, 34.6).a == 255
 }
