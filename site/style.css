@@ -44,7 +44,7 @@ h2 { font-size: 1.25rem; }
 /* A dark middle makes a mark stand out from the arcs that cross it. */
 .mark svg { fill: #060e17d0; stroke-width: 3; }
 
-dialog.help { width: min(40rem, 100vw - 1.5rem); max-width: none; background: var(--panel); border: 1px solid var(--line); }
+dialog.help { width: min(50rem, 100vw - 1.5rem); max-width: none; background: var(--panel); border: 1px solid var(--line); }
 .help h2 { font-size: 1.4rem; outline: none; }
 .help ol { display: grid; gap: 0.5rem; margin-block: 0.8rem; padding-inline-start: 1.3rem; }
 .help dl.shortcuts { columns: 2; column-gap: 2rem; margin-bottom: 0.8rem; }

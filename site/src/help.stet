@@ -40,6 +40,11 @@ pub view Help() {
           "It sinks straight down from the boat, and catches the bell from within a meter. The bell "
           "lies in the open, on the mud. You have three tries."
         </li>
+        <li>
+          <strong>"Listen to a near miss. "</strong>
+          "As a hook lands, the bell echoes the knock from up to 10 m away, unless something solid is in "
+          "between. The bell's top is then somewhere on the gold circle around the hook's cross."
+        </li>
       </ol>
       <shortcuts.Sheet class="wide-only" commands={keys.commands}/>
       <button class="primary" on.click={@is_open = false}>"Back to the boat"</button>

@@ -130,3 +130,12 @@ test "a circle lies over its hook's cross, on a phone and on a wide screen" {
   expect ring.width.is_near(8.06 * scale, 0.5) and ring.height.is_near(8.06 * scale, 0.5)
   expect ink(tab, "arcs", 59.0, 34.6).a == 255
 }
+
+test "the help explains the knock, and that it can be blocked" {
+  tab = open_game()
+  tab.click("How to play")
+  expect tab.has_text(
+    css(".help"),
+    "the bell echoes the knock from up to 10 m away, unless something solid is in between",
+  )
+}
