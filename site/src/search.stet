@@ -2,6 +2,7 @@
 import json { Json }
 import ./boat { Position, afloat, bottom, can_hook, has_way_to, knock_echo, sounding }
 import ./echoes { Echo, is_honest, is_real, listen }
+import ./geometry { Coordinate, FinePoint, Point }
 import ./lake { Lake, LakeNumber, vane_count }
 import ./marks { Mark, nearest }
 import ./scene { Material }
@@ -20,11 +21,21 @@ pub data Ping { position: Position, echoes: List<Echo> }
 // A hook that has been lowered, the depth at which it stopped, and what stopped it.
 pub data Cast {
   position: Position,
-  depth: Int,
+  depth: Coordinate,
   struck: Material,
   has_bell: Bool,
   // How far away the bell is, if it echoed the hook's knock.
   echo_range: Int? = none,
+}
+
+spec fn Cast.squared_distance(self, point: Point) -> Int {
+  (x, y) = (point.x - 100 * @position, point.y - @depth)
+  x * x + y * y
+}
+
+spec fn Cast.has_open_water_to(self, lake: Lake) -> Bool {
+  stop = FinePoint { x: @position * 100_000, y: @depth * 1000 }
+  lake.scene.is_open_water(stop, FinePoint { x: lake.crown.x * 1000, y: lake.crown.y * 1000 })
 }
 
 // An index into the log, and one into that ping's echoes.
@@ -56,6 +67,18 @@ pub type Search {
   // No hook gets the bell through anything solid.
   claim every cast in @casts {
     if cast.has_bell { has_way_to(@lake.scene, cast.position, @lake.crown) }
+  }
+  // The bell echoes just the misses that are within 10 m, rounded down, and have open water to it.
+  claim every cast in @casts {
+    is_near = cast.squared_distance(@lake.crown) < 1001 * 1001
+    (cast.echo_range is not none)
+      == (not cast.has_bell and is_near and cast.has_open_water_to(@lake))
+  }
+  // No circle leads the player astray: each passes within a centimeter of the top of the bell.
+  claim every cast in @casts {
+    if cast.echo_range is some(range) {
+      range >= 0 and range * range <= cast.squared_distance(@lake.crown) < (range + 1) * (range + 1)
+    }
   }
   claim @log.size <= ping_allowance(@lake.number) and @casts.size <= hook_allowance
   claim every id in @discounted { 0 <= id.ping < @log.size }
@@ -132,6 +155,10 @@ pub fn Search.cast_from(self, position: Position) -> Cast {
 pub fn Search.lower_hook(edit self, position: Position) -> Bool {
   claim result == ((old self).hook_refusal(position) is none)
   claim @log == old @log
+
+  // A hook and its knock change nothing else, and the earlier hooks keep their circles.
+  claim identical(self, Search { ..old self, casts: @casts })
+  claim @casts == if result { old @casts + [(old self).cast_from(position)] } else { old @casts }
 
   // A bell that's been raised is never lost, and nobody wins from more than a meter away.
   claim if (old self).outcome() != :searching { identical(self, old self) }
