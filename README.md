@@ -135,6 +135,17 @@ start again, close them all before you clear the site's data.
 - Only tested: that the page goes by those rules, shows no verdict while a hook is going down, and refuses to
   change a mark once the end is shown. So are the counts in the list and at the sight.
 
+**A knock's echo is true, and changes nothing else** (`boat.stet`, `search.stet`).
+- Proved: a hook gets an echo just if it missed, stopped at most 10 m from the top of the bell, and has nothing
+  but water on the line to it. The echo's range is that distance, rounded down to a centimeter, so a circle of
+  that radius passes within a centimeter of the top of the bell.
+- Proved: lowering a hook changes nothing in the search but the hooks, so not the log, the marks or the
+  discounts. What it catches goes by the rule for hooks below, in which the knock has no say.
+- Only tested, but on all 99 positions in all 365 lakes: where a miss stops, and that its echo agrees with a
+  separate model that goes by the outlines which are drawn.
+- Only tested: the advice, where the circles are drawn and when, that the sight doesn't count them, and that
+  reloads, other tabs and older saves show them. Their color and boldness were only checked by eye.
+
 **The log keeps every ping in order** (`search.stet`, `expedition.stet`, `app.stet`).
 - Proved: a ping goes on the end of the log with all that it heard. One from a new place is never
   refused while the search is on and has pings left. Hooks and discounts don't change the log.
