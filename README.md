@@ -88,86 +88,87 @@ start again, close them all before you clear the site's data.
 
 ## The rules, and what's proved
 
+Two gaps apply to all of these rules.
+- **The proofs cover the game's rules, and not the page.** That the page passes each move on, and shows and
+  draws the right answer, is only tested. So is saving each move at once, and getting it back after a reload.
+- **The proofs go by the valley's lists of solids, faces and corners.** That those match the valley which is
+  drawn is only tested.
+
 **Every echo follows a real, unblocked path** (`echoes.stet`, `reflection.stet`, `scene.stet`).
-- Proved: every echo in the log bounces at points that belong to solids in the scene, and its range is
-  half the length of that path, with distances rounded down to a centimeter. No point between the ends
-  of any leg is in or on a solid. That covers fractional points too.
+- Proved: every echo in the log bounces off something solid, and has only water on the rest of its path. Its
+  range is half the length of that path, with distances rounded down to a centimeter.
 - Proved: each bounce is off a corner, which scatters sound every way, or else leaves a face within one
-  degree of where a mirror would send it. Both of these hold because every ping checks each path that's
-  proposed, and drops one that fails.
-- The proofs stop at the scene's lists of solids, faces and corners. That those match the outlines
-  which are drawn is only tested.
+  degree of where a mirror would send it.
+- Both hold because each ping checks every path that it considers, and drops any that fails.
 
 **The echoes that should be heard are heard** (`echoes.stet`, `blocking.stet`, `acoustics.tests`).
-- Proved: a path counts as blocked only if it really meets a solid. Every corner of a solid that's in
-  the scene's list answers, if it's within 60 m and has open water to the boat.
+- Proved: a path counts as blocked only if it really meets a solid. Every listed corner answers, if it's
+  within 60 m and has open water to the boat. The list has the joints in the ground, the corners of roofs, the
+  two at the top of the bridge, and the tops of the vanes and the bell.
 - Only tested, but on all 99 positions in all 365 lakes: that faces and double bounces answer too. Each
   ping is compared with a separate model, and each bounce has to be within a millimeter of the model's.
   They may differ over a path that's within a millimeter of being blocked, or 2.5 cm of the end of
   earshot. Those differences come to under 1% of any lake's echoes.
-- The game has one or two bounces. It has none off the water's surface, off a face under 3 m long, from
-  one corner to another, or out of the right angle at a wall's foot. It leaves out echoes from beyond
-  60 m, and faint double bounces. Weeds, doors and windows are decoration, and to sound the bell is a
-  triangle.
+- An echo bounces once or twice. There are none off the water's surface, off a face under 3 m long, from
+  one corner to another, or out of the right angle at a wall's foot. Echoes from beyond 60 m are left out, and
+  so are faint double bounces. Weeds, doors and windows are decoration, and sound treats the bell as a triangle.
 
 **Gold means metal, and low, wide blips bounced twice** (`echoes.stet`, `survey.stet`).
-- Proved: a blip's voice is the hardest thing that its sound touched, so it's metal just if that touched
-  metal. Every double bounce is wider than every single one, and is lower too if its range is over 7.5 m.
-- Proved: the list of arcs has one for each echo that isn't discounted, and every arc has its own echo's
-  blip and is centered on its own ping.
+- Proved: an echo counts as the hardest thing that it touched, so it's metal just if it touched metal. Every
+  double bounce's blip is wider than every single one's, and is lower too if its range is over 7.5 m.
+- Proved: every echo that isn't discounted has an arc, at its own range and centered on its own ping.
 - Only tested: that nearer double bounces are lower too, on every ping of every lake. The colors and
   shapes that the page draws are tested on a few pings of lake 1.
 
 **Marks only set arcs aside, and give nothing away** (`marks.stet`, `search.stet`, `survey.stet`,
 `verdicts.stet`).
-- Proved: a mark is taken just when the lake has one to spare and no other is within 1 m, wherever the vanes
-  are and whatever the hooks have done. Making or removing one changes nothing else in the search, and no
-  ping, hook or discount changes the marks. The one that the sight would remove is the nearest, with ties
-  settled as above.
+- Proved: a mark is accepted just when there's one to spare and no other is within 1 m, wherever the vanes
+  are. Making or removing one changes nothing else in the search, and no ping, hook or discount changes the
+  marks. The sight removes the nearest mark, with ties settled as above.
 - Proved: every logged echo is exactly one of charted, set aside and discounted. It's set aside just if it's
   gold, isn't discounted and passes within 40 cm of a mark, whatever order the marks and discounts came in.
-- Proved: a mark has no verdict, and the marks have no score, until the search is over. Then it's right just
-  if it's within 1.5 m of a vane's top. Finding the tops, and the two counts at the end, are only tested.
-- Proved: once a tab has taken in a save that has marks for its lake, it has no mark that the save lacks. Any
-  other save of that lake, or of an earlier one, leaves its marks as they were. Going on to the next lake
-  leaves none. That all of a save's marks come back is only tested.
-- Proved: the rule that sorts the list, and the one by which G chooses among the arcs that it's given.
-- Only tested: that the page goes by those rules, shows no verdict while a hook is going down, and refuses to
-  change a mark once the end is shown. So are the counts in the list and at the sight.
+- Proved: no mark is judged or scored until the search is over. Then a mark is right just if it's within
+  1.5 m of a vane's top. Finding the tops, and the two counts at the end, are only tested.
+- Proved: when a tab reads another's save of the same lake, it drops any mark that the other removed. It loses
+  none to a save from an earlier lake, or from before there were marks. The next lake starts with none. That
+  it gains all of the other's marks is only tested.
+- Proved: marks are listed from west to east, and Study gold here takes the arcs in the order given above.
+- Only tested: finding the arcs at the sight, and the counts there and in the list. So is that no mark is
+  judged while the last hook is going down, or can be changed once the end is shown.
 
 **A knock's echo is true, and changes nothing else** (`boat.stet`, `search.stet`).
 - Proved: a hook gets an echo just if it missed, stopped at most 10 m from the top of the bell, and has nothing
   but water on the line to it. The echo's range is that distance, rounded down to a centimeter, so a circle of
   that radius passes within a centimeter of the top of the bell.
-- Proved: lowering a hook changes nothing in the search but the hooks, so not the log, the marks or the
-  discounts. What it catches goes by the rule for hooks below, in which the knock has no say.
-- Only tested, but on all 99 positions in all 365 lakes: where a miss stops, and that its echo agrees with a
-  separate model that goes by the outlines which are drawn.
-- Only tested: the advice, where the circles are drawn and when, that the sight doesn't count them, and that
-  reloads, other tabs and older saves show them. Their color and boldness were only checked by eye.
+- Proved: lowering a hook doesn't change the log, the marks or the discounts, and the knock has no say in
+  what the hook catches.
+- Only tested, but on all 99 positions in all 365 lakes: that a miss stops on the first thing under the boat,
+  and that its echo agrees with a separate model.
+- Only tested: that nothing shows until the hook lands, that the sight doesn't count a circle, and that other
+  tabs and older saves get theirs. The circles' color and boldness were only checked by eye.
 
 **The log keeps every ping in order** (`search.stet`, `expedition.stet`, `app.stet`).
 - Proved: a ping goes on the end of the log with all that it heard. One from a new place is never
-  refused while the search is on and has pings left. Hooks and discounts don't change the log.
-- Proved: the page keeps its search in an `Expedition`, and no method of that shortens or reorders the
-  log within a lake, or goes back to an earlier lake, whatever another tab has saved. The compiler checks
-  that no handler makes a new one. The lake changes only once its search is over, or when another tab
-  saves a later one.
-- Nothing stops later code in `game.stet` from keeping a copy of the expedition and putting it back, or
-  a plain function in `expedition.stet` from going round the methods. None does.
-- Only tested: that the page passes each move on and saves it at once, lists the log in that order, and
-  counts the bells. So is sharing between tabs: each takes in the other's moves, the save gets all that it
-  has room for, and a move that was meant for a lake that another tab has left is dropped.
+  refused while the search is on and has pings left.
+- Proved: while a tab stays open, no move and no other tab's save shortens or reorders its lake's log, or
+  takes it back to an earlier lake. The lake changes only once its search is over, or when another tab saves
+  a later one. This covers the methods of `Expedition`, which are all that the page uses to change a search.
+  No proof stops later code from going round them, or from putting back an old copy.
+- Only tested: that a reload brings back the whole log in order, and the count of bells. So is sharing between
+  tabs: each takes in the other's moves, the save gets all that it has room for, and a move that was meant for
+  a lake that another tab has left is dropped.
 
-**Three positions can hear the bell directly, and a hook can reach it** (`lake.stet`, `boat.stet`).
+**Three positions can hear the bell directly, and a hook can reach it** (`lake.stet`, `boat.stet`,
+`search.stet`).
 - Proved: in any lake, there are three positions at least 8 m apart whose pings record an echo straight
   from the top of the bell, across open water, and one from which a hook can reach it. That holds because
   each place is checked as the lake is built.
-- Proved: a hook wins just when it's at most a meter to the side of the bell's top, with nothing but
-  water straight down to that depth, and from there across.
+- Proved: a hook that's lowered catches the bell just when it's at most a meter to the side of the bell's top,
+  with nothing but water straight down to that depth, and from there across.
+- Only tested: that a hook can be lowered at any new place while the search is on, and that a catch wins the
+  search, even on the last hook.
 - Only tested, but on all 365 lakes: that a place is found, that the bell stands in the mud and clear of
-  the buildings, that a hook from a meter to either side also catches it, and that a miss stops on the
-  first thing that's drawn under the boat.
+  the buildings, and that a hook from a meter to either side also catches it.
 
 **The bell doesn't move under a saved search** (`voyage.stet`, `released_lakes.txt`).
 - Tested: all 365 lakes are the ones that were released.
