@@ -50,3 +50,58 @@ README.md names each of these, and each was seen.
   reload, "The lake keeps its bell". That took a script to time.
 - **A second tab shows the valley 2 seconds early,** while the first can still mark. A mark made then counted
   as right. That only lets players cheat themselves.
+
+## 2027-01-08, a second review, at 8ea3118
+
+This one looked where the first didn't. It found three small bugs in the page, none of which loses a move or gives
+a wrong count. The sketch, under "For the owner to decide", is likelier than any of them to cost a player a hook.
+The first review's two bugs weren't tried again, and the code hasn't changed since.
+
+### What was tried
+
+All of it was on the built page in Chromium. "The seven pings" are from 7, 21, 36, 50, 64, 79 and 93 m.
+
+- **Marks,** against a separate model, with the seven pings in all 365 lakes: 1,432 marks, the sight's counts, Study
+  gold here, a discount, and after a reload the list, the verdicts and the closing counts. All agreed.
+- **The valley as it's drawn,** against those pings' paths. None goes through anything that's drawn solid.
+- **The trace:** 370 clicks and 370 taps inside blips, each of which picked a blip that's drawn there, and a double tap.
+- **Two tabs taking turns** for 800 random moves over 11 lakes, with one frozen at times. At all 40 checks both showed
+  what a fresh tab did, down to the pixels of the arcs.
+- **The browser:** the keys with the focus on nine different controls, the sound's output, large fonts, high contrast,
+  and a graphics reset. Memory grew by 2 MB over 30 lakes, and the slowest move with a full log took 0.24 s.
+
+### Bugs
+
+**1. After the browser's graphics are reset, the chart stays blank.**
+- Input: open lake 40 with the seven pings, in a Chromium that draws canvases on the GPU, and restart its GPU process,
+  as a driver's reset would. This was forced with DevTools' `Browser.crashGpuProcess`, on SwiftShader.
+- Right: the chart is drawn again once the browser has restored its canvases, since the search is still on.
+- Seen: the sky, the water, the sketch and every arc but those at the sight were gone, and rowing didn't bring them
+  back. Choosing another ping in the log brought back the arcs and the sketch. In a finished search the valley stayed
+  missing, and the sky and the water did even in the next lake. A reload mends it, and nothing is lost.
+
+**2. Sound off doesn't stop the bell.**
+- Input: in lake 40, lower the hook at 62 m, and press Sound off at the bell's first stroke.
+- Right: silence, since the button now reads "Sound off".
+- Seen: the bell struck twice more at full volume, about 1.3 and 2.8 s after the press, and then rang on for some
+  seconds. That was measured at the page's audio output.
+
+**3. In a light high-contrast theme, the picked blip vanishes and the marks are hard to see.**
+- Input: emulate `forced-colors: active` with a light scheme. In lake 40 with the seven pings, mark (70, 15.5), and
+  press the full stop key to pick a blip.
+- Right: the picked blip stands out, since it's the one that Discount acts on, and the mark stands out from the water.
+- Seen: the blip is white on white, so it seems to have left the trace. The mark is black on the dark water.
+
+### For the owner to decide
+
+- **The last ping can erase a true roof, and the advice then points at its weathervane.** In lake 7, the first six of
+  the seven pings sketch a whole blue roof under the vane at (22, 17.7). The seventh, from 93 m, is out of earshot
+  of that roof, yet all of it disappears. The advice now says to hook "where gold still meets, clear of the roofs",
+  and the sight there glows with "5 pings". That hook is spent on "A weathervane". With these pings, the seventh wipes
+  out all of the sketch under a vane in 28 lakes, and 57 lakes end with a vane that has no blue under it. It looks
+  deliberate, since a roof takes four arcs from the seventh ping on, and that ping also cleared away false points.
+  README.md calls the sketch a guess, but neither it nor the help says that a ping can take a roof away.
+- **Right marks can put out the bell's glow.** With the seven pings and a mark exactly on each vane, the model has the
+  bell fall from three or more charted pings to fewer in 11 lakes. It never loses them all, and the help warns of it.
+- **Two tabs that move at the same instant can lose a mark, or differ on the log's order,** as README.md says. Marks
+  at (26, 18.7) and (70, 15.3) left only the second, in both tabs. That took a script to time.
