@@ -1,5 +1,5 @@
 import test_tabs { css, wait }
-import ./playing { ink, open_game, ping_from, point_to }
+import ./playing { aim, ink, open_game, ping_from, point_to, resume_game }
 
 with test_tabs
 
@@ -80,6 +80,23 @@ test "a ridge is joined to its eaves, and not to the next house" {
   for voice in ["metal", "stone", "mud"] { tab.click("Show {voice} arcs") }
   expect ink(tab, "arcs", 48.25, 25.55).a > 180
   expect ink(tab, "arcs", 40.0, 25.5).a == 0
+}
+
+test "a roof stays on the chart after a far ping, and after a reload" {
+  set_time_limit(120s)
+  tab = resume_game(`{"lake": 7, "pings": [7, 21, 36, 50, 64, 79]}`)
+  ping_from(tab, [93])
+  for is_reloaded in [false, true] {
+    if is_reloaded { tab.reload() }
+    aim(tab, (22, 1770))
+    expect tab.texts(css("#agreeing")) == ["5 pings"]
+    for voice in ["metal", "stone", "mud"] { tab.click("Show {voice} arcs") }
+    for (x, depth) in [(18.5, 21.9), (22.0, 19.7), (25.5, 21.9)] {
+      expect ink(tab, "arcs", x, depth).r == 242
+    }
+
+    for x in [20.25, 23.75] { expect ink(tab, "arcs", x, 20.8).a > 180 }
+  }
 }
 
 test "the rulers' labels are where they say" {

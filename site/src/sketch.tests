@@ -1,5 +1,6 @@
+import ./boat { Position }
 import ./echoes { Blip }
-import ./lake { Lake }
+import ./lake { Lake, LakeNumber }
 import ./outlines { Vector }
 import ./scene { Spot }
 import ./search { EchoId, Search }
@@ -49,4 +50,30 @@ test "six even pings fix nine in ten of the corners that three of them hear, and
   }
 
   expect audible > 100 and missed <= audible / 10 and invented <= fixes / 7
+}
+
+const seven_pings: List<Position> = [7, 21, 36, 50, 64, 79, 93]
+
+fn roofs(number: LakeNumber, positions: [Position]) -> Sketch {
+  var hunt = Search(Lake(number))
+  for position in positions { _ = hunt.ping(position) }
+  of(survey.arcs(hunt.log, [], []), :stone)
+}
+
+// The point that's sketched at a place in meters, to the nearest tenth.
+fn Sketch.fix_at(self, x: F64, y: F64) -> Fix? {
+  @fixes.first_where(fix => fix.x.is_near(100.0 * x, 10.0) and fix.y.is_near(100.0 * y, 10.0))
+}
+
+test "the roof under a vane in lake 7 outlasts a ping from over 70 m away" {
+  drawing = roofs(7, seven_pings[..each(6, 7)])
+  corners = [(18.5, 21.9), (22.0, 19.7), (25.5, 21.9)].filter_map(((x, y)) => drawing.fix_at(x, y))
+  expect corners.size == 3
+  for i in 1..3 { expect drawing.strokes.has((corners[i - 1], corners[i])) }
+}
+
+test "the ridges under vanes in lakes 18 and 22 are sketched, from either direction" {
+  positions = if each(false, true) { seven_pings.reversed() } else { seven_pings }
+  expect roofs(18, positions).fix_at(11.0, 21.0) is not none
+  expect roofs(22, positions).fix_at(83.0, 16.8) is not none
 }
