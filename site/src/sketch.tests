@@ -1,3 +1,4 @@
+import random
 import ./boat { Position }
 import ./echoes { Blip }
 import ./lake { Lake, LakeNumber }
@@ -23,6 +24,40 @@ test "it takes three arcs of one voice to fix a point" {
   expect of([west, east], :stone).fixes.is_empty()
   expect of([west, arc(50, 2420), east], :stone).fixes.is_empty()
   expect of([west, arc(50, 2400, voice: :mud), east], :stone).fixes.is_empty()
+}
+
+type Depth = Int where 10 <= it <= 40
+
+// Some of the pings in earshot hear the point. The rest, near or far, hear only something else.
+test "a point needs three arcs, and one more for each 7 pings within 60 m, or 14 for mud" (
+  x: Position,
+  depth: Depth,
+  seed: Int,
+) {
+  (voice, pings_per_arc) = each((Material.stone, 7), (Material.mud, 14))
+  var centers = List.filled_by(16, i => 3 + 6 * i), rng = random.new(seed)
+  rng.shuffle(edit centers)
+  for hearing in 2..=5 {
+    var arcs = List<Arc>(), in_earshot = 0
+    for center in centers {
+      range = (10_000 * ((center - x) * (center - x) + depth * depth)).isqrt()
+
+      // Arcs place a point only to a few centimeters, so this one could be on either side of 60 m.
+      if (range - 6000).abs() < 10 { continue }
+      if range < 6000 { in_earshot += 1 }
+      is_heard = range < 6000 and in_earshot <= hearing
+      arcs.push(arc(center, if is_heard { range } else { 100 }, voice: voice))
+      is_fixed = of(arcs, voice).fixes.any(fix => fix.y > 900.0)
+      expect is_fixed == (min(hearing, in_earshot) >= 3 + in_earshot / pings_per_arc)
+    }
+  }
+}
+
+test "a seventh ping has a say from 59.2 m away, and none from 60.8 m" {
+  // The first three pass through the point that's 50 m along and 36 m down.
+  six = [arc(23, 4500), arc(50, 3600), arc(65, 3900), arc(30, 100), arc(40, 100), arc(60, 100)]
+  expect of(six + [arc(97, 100)], :stone).fixes.is_empty()
+  expect of(six + [arc(99, 100)], :stone).fixes.size == 1
 }
 
 fn is_on(fix: Fix, corner: Spot) -> Bool {
