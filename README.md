@@ -37,6 +37,15 @@ vanes and 7 pings. A place can be pinged once and hooked once, and a hook is spe
 Progress is kept in the browser. Tabs share one voyage, and the one that's furthest on leads, so to
 start again, close them all before you clear the site's data.
 
+## The sketch
+
+- **A point needs three arcs** of one color, from different pings. A blue point needs one more for every 7 pings
+  that have blue arcs and are within 60 m of it, and a green point for every 14 that have green ones.
+- **A ping that's more than 60 m from a point has no say** in how many arcs that point needs. That's measured in
+  a straight line from the boat, and is as far as a ping can hear.
+- **It's a guess.** It can show false points, and it can miss a roof or lose one. A nearby ping can raise the
+  number that a point needs, and any ping can help another crossing to take its arcs, since each is used once.
+
 ## Marks
 
 - **Marking.** A mark goes at the sight, anywhere, at no cost, and a lake allows as many as it has
@@ -177,8 +186,11 @@ Two gaps apply to all of these rules.
   discounts are dropped, since they could fall on the wrong echoes. A save from before the fingerprints
   loses its discounts in the same way.
 
-The sketch is a guess, which ghosts and chance crossings can fool. It's only tested, as are the sight,
-the drawing, the controls and which blip a click picks. No test listens to the sound.
+**A far ping never makes a point need more arcs** (`sketch.stet`).
+- Proved: the number of arcs that a point needs is the same with or without a ping that's over 60 m from it.
+- Only tested: what that number is, that the sketch goes by it, and the finding and joining of the points.
+
+The sight, the drawing, the controls and which blip a click picks are only tested. No test listens to the sound.
 
 ## The code
 

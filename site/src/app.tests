@@ -51,6 +51,12 @@ test "the advice and the help teach marking, and don't count on sketched mud" {
   expect tab.has_text(css(".help"), "press Mark vane")
 }
 
+test "the help warns that the sketch isn't sure of a roof" {
+  tab = open_game()
+  tab.click("How to play")
+  expect tab.has_text(css(".help"), "It can miss a roof, or lose one.")
+}
+
 test "the marks, their buttons and their readings fit a phone and the side of a wide screen" {
   set_time_limit(120s)
   tab = open_lake_40()

@@ -20,8 +20,9 @@ pub view Help() {
         </li>
         <li>
           <strong>"See where arcs agree. "</strong>
-          "The chart sketches green slopes and blue roofs where enough arcs cross. Metal rings, and its "
-          "gold arcs are left to you. Click in the water, and the sight counts the pings that ring there."
+          "The chart sketches green slopes and blue roofs where enough arcs cross. It can miss a roof, or "
+          "lose one. Metal rings, and its gold arcs are left to you. Click in the water, and the sight "
+          "counts the pings that ring there."
         </li>
         <li>
           <strong>"Discount the ghosts. "</strong>

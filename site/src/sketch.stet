@@ -1,5 +1,6 @@
 // Turns arcs into a picture. A point is fixed where enough arcs of one voice cross exactly, and
 // neighboring points are joined into slopes and roofs. It's a guess, and ghosts can fool it.
+import ./echoes { longest_range }
 import ./geometry { meter }
 import ./scene { Material, bedrock, lake_width }
 import ./survey { Arc }
@@ -18,14 +19,31 @@ const tolerance = 1.5
 const shortest_baseline = 4.0 * F64(meter)
 
 pub fn of(arcs: [Arc], voice: Material) -> Sketch {
-  fans = fans_of(arcs, voice)
-  fixes = find_fixes(fans, arcs_needed(voice, fans.size)).sorted_by(fix => fix.x)
+  fixes = find_fixes(fans_of(arcs, voice), voice).sorted_by(fix => fix.x)
   Sketch { voice, fixes, strokes: join(fixes, longest_stroke(voice)) }
 }
 
-// With more pings, more arcs meet by chance, and stone has about twice as many arcs as mud.
-fn arcs_needed(voice: Material, pings: Int) -> Int {
+// With more pings in earshot, more arcs meet by chance, and stone has about twice as many as mud.
+fn arcs_needed(fans: [Fan], fix: Fix, voice: Material) -> Int {
+  pings = fans.count(fan => fan.distance_to(fix) <= F64(longest_range))
   3 + pings / (if voice == :mud { 14 } else { 7 })
+}
+
+// A ping that's more than 60 m from a point has no say in how many arcs that point needs, wherever
+// it comes among the others.
+pub proof fn far_pings_have_no_say(
+  before: [Fan],
+  far: Fan,
+  after: [Fan],
+  fix: Fix,
+  voice: Material,
+) {
+  spec across = fix.x - far.center
+
+  require (across * across + fix.y * fix.y).sqrt() > 6000.0
+  require before.size + after.size < Size.max_items()
+
+  claim arcs_needed(before + [far] + after, fix, voice) == arcs_needed(before + after, fix, voice)
 }
 
 fn fans_of(arcs: [Arc], voice: Material) -> List<Fan> {
@@ -42,17 +60,17 @@ fn fans_of(arcs: [Arc], voice: Material) -> List<Fan> {
 
 // The best supported crossings go first, and use up their arcs. That leaves few arcs to meet by
 // chance.
-fn find_fixes(take fans: List<Fan>, needed: Int) -> List<Fix> {
+fn find_fixes(take fans: List<Fan>, voice: Material) -> List<Fix> {
   var candidates = List<(Fix, Int)>()
   for fix in crossings(fans) {
     count = support(fans, fix)
-    if count >= needed { candidates.push((fix, count)) }
+    if count >= arcs_needed(fans, fix, voice) { candidates.push((fix, count)) }
   }
 
   candidates.sort_by(((_, count)) => -count)
   var fixes = List<Fix>()
   for (fix, _) in candidates {
-    if support(fans, fix) < needed { continue }
+    if support(fans, fix) < arcs_needed(fans, fix, voice) { continue }
     fixes.push(fix)
     for edit fan in fans {
       if fan.arc_through(fix) is some(i) { _ = fan.radii.remove(i) }
@@ -87,9 +105,13 @@ fn Fan.cross(self, east: Fan, edit found: List<Fix>) {
 
 fn support(fans: [Fan], fix: Fix) -> Int { fans.count(fan => fan.arc_through(fix) is not none) }
 
-fn Fan.arc_through(self, fix: Fix) -> Int? {
+fn Fan.distance_to(self, fix: Fix) -> F64 {
   across = fix.x - @center
-  radius = (across * across + fix.y * fix.y).sqrt()
+  (across * across + fix.y * fix.y).sqrt()
+}
+
+fn Fan.arc_through(self, fix: Fix) -> Int? {
+  radius = @distance_to(fix)
   i = @radii.partition_point(other => other < radius - tolerance)
   if i < @radii.size and @radii[i] <= radius + tolerance { i } else { none }
 }
