@@ -8,13 +8,6 @@ tried in Chromium.
     stet test           # runs the tests, of which the page's need Chromium
     stet prove          # proves the claims
 
-## An open question
-
-**Should the bell answer a knock through a roof or a bank?** The ticket for knocks asks for an echo from
-every miss within 10 m. SPEC.md says that every echo follows an unblocked path, and the ticket doesn't lift
-that. So a knock gets no echo if something solid is in the way, as at 53 m in lake 1, where the hook stops on
-a roof 5.5 m from the bell. That silences 716 of the 5,389 near misses in the 365 lakes.
-
 ## How to play
 
 1. **Row and ping.** Click or drag on the lake, or use the sliders or the arrow keys. Then press Ping,
