@@ -49,3 +49,34 @@ test "a phone that's held sideways can be played, and swipes reach the rest of t
     expect screen.shows_all_of(tab, target) and not tab.overflows_horizontally(css("html"))
   }
 }
+
+// From the smallest phones to the largest, in pixels.
+const phones = [(320, 568), (360, 640), (375, 667), (360, 800), (390, 844), (412, 915), (480, 1040)]
+
+test "any phone shows the chart and both buttons, and turning it never shrinks the chart" {
+  set_time_limit(120s)
+  tab = open_on(Screen { width: 390, height: 844 })
+  for (short, long) in phones {
+    var upright_width = 0.0
+
+    // A browser's bars can take 100 pixels from the height.
+    for (width, height) in [(short, long), (long, short), (long, max(short - 100, 260))] {
+      tab.resize(width, height)
+      screen = Screen { width, height }
+      for target in needed_to_play { expect screen.shows_all_of(tab, target) }
+      chart = tab.bounding_box(css(".chart"))
+      if width == short { upright_width = chart.width }
+      expect chart.width >= upright_width and not tab.overflows_horizontally(css("html"))
+      expect not chart.overlaps(tab.bounding_box(css(".controls")))
+    }
+  }
+}
+
+test "an upright phone and a wide screen have the controls under the chart" {
+  (width, height, chart_width) = each((390, 844, 370.8), (1280, 800, 908.0))
+  tab = open_on(Screen { width, height })
+  (chart, controls) = (tab.bounding_box(css(".chart")), tab.bounding_box(css(".controls")))
+  expect chart.width.is_near(chart_width, 0.1)
+  expect (controls.x, controls.width) == (chart.x, chart.width)
+  expect controls.y.is_near(chart.y + chart.height + 11.2, 0.1)
+}
