@@ -30,6 +30,9 @@ vanes and 7 pings. A place can be pinged once and hooked once, and a hook is spe
 Progress is kept in the browser. Tabs share one voyage, and the one that's furthest on leads, so to
 start again, close them all before you clear the site's data.
 
+On a phone that's held sideways, or any window that's at most 480 pixels tall and at least 528 wide, the
+controls stand beside the chart. Dragging on the chart rows, and a swipe anywhere else scrolls to the rest.
+
 ## The sketch
 
 - **A point needs three arcs** of one color, from different pings. A blue point needs one more for every 7 pings

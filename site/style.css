@@ -51,10 +51,26 @@ dialog.help { width: min(50rem, 100vw - 1.5rem); max-width: none; background: va
 .help dl.shortcuts > div { break-inside: avoid; }
 .help strong { color: var(--gold); }
 
-@media (max-width: 60rem) {
+@media (max-width: 60rem), (min-width: 33rem) and (max-height: 30rem) {
   main { grid-template-columns: minmax(0, 1fr); padding-inline: 0.6rem; }
 
   /* In one column, the advice and the readings come straight after the controls. */
   .water, aside { display: contents; }
   [aria-label="Trace"], .mark-list, .logbook { order: 1; }
+}
+
+/* A phone that's held sideways has the controls beside the chart, and all the rest below them. The
+   chart is as wide as fits under the header, but no narrower than if the phone were upright. */
+@media (min-width: 33rem) and (max-height: 30rem) {
+  main {
+    grid-template-columns: minmax(0, max(100dvh, (100dvh - 4rem) * 100 / 52)) minmax(11rem, 1fr);
+    gap: 0.4rem 0.8rem;
+    padding-block: 0.4rem;
+  }
+
+  main .panel { grid-column: 1 / -1; }
+  main > header { flex-wrap: nowrap; }
+  main > header :is(h1, .row) { flex: none; }
+  h1 { font-size: 1.1rem; }
+  #tally { font-size: 0.8rem; line-height: 1.2; }
 }

@@ -7,3 +7,8 @@ button { min-height: 2.6rem; min-width: 8rem; }
 @media (max-width: 40rem) {
   .controls { grid-template-columns: 1fr 1fr; }
 }
+
+/* On a phone that's held sideways, these stand beside the chart. */
+@media (min-width: 33rem) and (max-height: 30rem) {
+  .controls { grid-template-columns: 1fr; }
+}
