@@ -62,5 +62,45 @@ def sound_off_stops_the_bell_and_the_echoes(browser):
     expect_silence(tab, 1.5)
 
 
+def ping_from(tab, position):
+    tab.slide("Boat", position)
+    tab.click("Ping")
+
+
+def every_sound_stops_for_good(browser, is_switched_elsewhere):
+    """Whichever tab turns it off, nothing that was playing is heard again, even once it's back on."""
+    tab = browser.open({"lake": 40}, before=METER)
+    switch = browser.open() if is_switched_elsewhere else tab
+    tab.show()
+
+    # The meter starts with the first sound, and could miss a short one.
+    ping_from(tab, 1)
+    tab.wait_until("blocks.length > 0")
+    moves = [lambda: ping_from(tab, 50), lambda: tab.hook_from(70), lambda: tab.hook_from(62)]
+    for move in moves:
+        start = now(tab)
+        move()
+        expect_sound(tab, start)
+        switch.show()
+        switch.click("Sound on")
+        tab.wait_until("localStorage.sound == 'false'")
+        expect_silence(tab, 0.3)
+        switch.click("Sound off")
+        expect_silence(tab, 1.5)
+        tab.show()
+        tab.wait_until("document.body.textContent.includes('Sound on')")
+
+    switch.click("Sound on")
+    tab.click("Next lake")
+    tab.wait_until("document.body.textContent.includes('Sound off')")
+    ping_from(tab, 50)
+    tab.hook_from(50)
+    expect_silence(tab, 2.5)
+
+
 with chromium.start("--mute-audio") as browser:
     sound_off_stops_the_bell_and_the_echoes(browser)
+
+for is_switched_elsewhere in [False, True]:
+    with chromium.start("--mute-audio") as browser:
+        every_sound_stops_for_good(browser, is_switched_elsewhere)

@@ -101,6 +101,9 @@ class Tab:
     def call(self, method, **params):
         return self.browser.call(method, self.session, **params)
 
+    def show(self):
+        self.call("Page.bringToFront")
+
     def close(self):
         self.browser.call("Target.closeTarget", targetId=self.target)
 
