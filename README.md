@@ -6,6 +6,7 @@ tried in Chromium.
 
     stet run --watch    # serves it on port 8080, and needs Node 22.15 or later
     stet test           # runs the tests, of which the page's need Chromium
+    stet test --scripts # also runs the scripts in test/, which need Python 3.10 or later
     stet prove          # proves the claims
 
 ## How to play
@@ -32,6 +33,8 @@ start again, close them all before you clear the site's data.
 
 On a phone that's held sideways, or any window that's at most 480 pixels tall and at least 528 wide, the
 controls stand beside the chart. Dragging on the chart rows, and a swipe anywhere else scrolls to the rest.
+
+Sound off silences every open tab at once. What was playing, or was still to come, doesn't resume with Sound on.
 
 ## The sketch
 
@@ -186,7 +189,8 @@ Two gaps apply to all of these rules.
 - Proved: the number of arcs that a point needs is the same with or without a ping that's over 60 m from it.
 - Only tested: what that number is, that the sketch goes by it, and the finding and joining of the points.
 
-The sight, the drawing, the controls and which blip a click picks are only tested. No test listens to the sound.
+The sight, the drawing, the controls and which blip a click picks are only tested. So is the silence after Sound
+off, by a script that meters the built page's audio. No test checks what the tones are.
 
 ## The code
 

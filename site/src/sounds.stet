@@ -13,6 +13,17 @@ live is_on = storage.slot("sound", true)
 // A browser allows sound only after a click or a key press, so this is made for the first note.
 var audio: AudioContext? = none
 
+// Every tone goes to the speakers through this.
+var output: GainNode? = none
+
+// Tones are scheduled ahead, so they have to be cut off, whichever tab turned the sound off. The
+// next one gets a new output, so that turning the sound back on doesn't bring them back.
+task silence {
+  run while not @is_on.value
+
+  if @output.take() is some(cut_off) { cut_off.disconnect() }
+}
+
 pub view SoundSwitch() {
   <button class="ghost small" on.click={@is_on.set(not @is_on.value)}>
     if @is_on.value {
@@ -58,7 +69,15 @@ fn play(frequency: F64, volume: F64, length: F64, delay: F64) {
   level.gain.linear_ramp_to_value_at_time(volume, start + 0.005)
   level.gain.exponential_ramp_to_value_at_time(0.0001, start + length)
   tone.connect(level)
-  level.connect(context.destination)
+  level.connect(open_output(context))
   tone.start(start)
   tone.stop(start + length)
+}
+
+fn open_output(context: AudioContext) -> GainNode {
+  if @output is some(output) { return output }
+  opened = GainNode(context)
+  opened.connect(context.destination)
+  @output = opened
+  opened
 }
