@@ -1,0 +1,56 @@
+#!/usr/bin/env -S python3 -B
+"""Restarts Chromium's GPU process under the built page, which wipes every canvas."""
+import time
+
+from support import chromium
+from support.chromium import SEVEN_PINGS
+
+# Canvases are drawn on a GPU that's made of software, however often it has crashed.
+ON_THE_GPU = [
+    "--use-angle=swiftshader",
+    "--enable-unsafe-swiftshader",
+    "--ignore-gpu-blocklist",
+    "--enable-gpu-rasterization",
+    "--disable-gpu-process-crash-limit",
+]
+
+
+def layers(tab):
+    """Each canvas's pixels, by its place in the stack."""
+    return tab.run("[...document.querySelectorAll('canvas')].map(it => it.toDataURL())")
+
+
+def expect_chart_to_survive_reset(browser, tab):
+    tab.run("new Promise(done => requestAnimationFrame(() => requestAnimationFrame(done)))")
+    before = layers(tab)
+    tab.run("""
+        window.restored = new Set();
+        document.addEventListener("contextrestored", event => restored.add(event.target), true);
+    """)
+    browser.call("Browser.crashGpuProcess")
+    tab.wait_until(f"restored.size == {len(before)}", seconds=60)
+    end = time.monotonic() + 10
+    while (after := layers(tab)) != before:
+        lost = [i for i, layer in enumerate(before) if after[i] != layer]
+        assert time.monotonic() < end, f"of {len(before)} canvases, {lost} didn't come back"
+
+
+def open_still(browser, voyage):
+    """With reduced motion the boat doesn't bob, so one frame is just like the next."""
+    tab = browser.open(voyage)
+    stillness = {"name": "prefers-reduced-motion", "value": "reduce"}
+    tab.call("Emulation.setEmulatedMedia", features=[stillness])
+    return tab
+
+
+def the_chart_and_the_valley_come_back(browser):
+    tab = open_still(browser, {"lake": 40, "pings": SEVEN_PINGS})
+    expect_chart_to_survive_reset(browser, tab)
+    tab.hook_from(62)
+    tab.wait_until("document.querySelector('#valley') !== null")
+    expect_chart_to_survive_reset(browser, tab)
+    tab.close()
+
+
+with chromium.start("--mute-audio", *ON_THE_GPU) as browser:
+    the_chart_and_the_valley_come_back(browser)
