@@ -49,8 +49,20 @@ def the_chart_and_the_valley_come_back(browser):
     tab.hook_from(62)
     tab.wait_until("document.querySelector('#valley') !== null")
     expect_chart_to_survive_reset(browser, tab)
-    tab.close()
 
 
-with chromium.start("--mute-audio", *ON_THE_GPU) as browser:
-    the_chart_and_the_valley_come_back(browser)
+def every_canvas_comes_back_as_it_was_last_painted(browser):
+    """Each reset follows moves that change the picture, so a stale one can't pass."""
+    tab = open_still(browser, {"lake": 40, "pings": SEVEN_PINGS, "hooks": [53, 65]})
+    for label in ["Study ping 3", "Later echo", "Discount", "Mark vane"]:
+        tab.click(label)
+    tab.hook_from(59)
+    tab.wait_until("document.querySelector('#valley') !== null")
+    expect_chart_to_survive_reset(browser, tab)
+    tab.click("Next lake")
+    expect_chart_to_survive_reset(browser, tab)
+
+
+for test in [the_chart_and_the_valley_come_back, every_canvas_comes_back_as_it_was_last_painted]:
+    with chromium.start("--mute-audio", *ON_THE_GPU) as browser:
+        test(browser)
