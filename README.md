@@ -36,6 +36,8 @@ controls stand beside the chart. Dragging on the chart rows, and a swipe anywher
 
 Sound off silences every open tab at once. What was playing, or was still to come, doesn't resume with Sound on.
 
+If the browser's graphics are reset, the whole chart comes back by itself.
+
 ## The sketch
 
 - **A point needs three arcs** of one color, from different pings. A blue point needs one more for every 7 pings

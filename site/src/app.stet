@@ -8,6 +8,8 @@ import ./keys
 import ./lake
 import ./logbook { Logbook }
 import ./mark_list { MarkList }
+import ./motion
+import ./paint
 import ./readings { Readings }
 import ./recorder { Recorder }
 import ./sounds { SoundSwitch }
@@ -15,6 +17,9 @@ import ./sounds { SoundSwitch }
 // An expedition is only made as the page opens. So every handler, action and task has to go through
 // its methods, which never shorten or reorder a lake's log.
 claim never uses Expedition.new except [game.expedition]
+
+// A graphics reset wipes every canvas. So each has to be painted on every frame, or kept painted.
+claim never uses paint.fresh_pen except [motion.animate, chart.keep_painted]
 
 view Page() {
   <main class="dark" on.keydown={keys.press(event)}>

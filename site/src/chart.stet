@@ -17,11 +17,13 @@ pub view Chart() {
   task paint_survey {
     restart on game.settled_arcs, game.studied, game.hunt.log.size, game.hunt.casts, game.sketches
 
-    pen = await layer("arcs") else return
-    paint_arcs.draw_arcs(pen, game.settled_arcs, game.studied)
-    for drawing in game.sketches { paint_sketch.draw(pen, drawing) }
-    paint_hook.draw_misses(pen, game.hunt.casts)
-    paint_arcs.draw_buoys(pen, game.hunt.log, game.studied)
+    canvas = await layer("arcs") else return
+    await keep_painted(canvas, pen => {
+      paint_arcs.draw_arcs(pen, game.settled_arcs, game.studied)
+      for drawing in game.sketches { paint_sketch.draw(pen, drawing) }
+      paint_hook.draw_misses(pen, game.hunt.casts)
+      paint_arcs.draw_buoys(pen, game.hunt.log, game.studied)
+    })
   }
 
   <div
@@ -39,7 +41,7 @@ pub view Chart() {
     <canvas
       width="2000"
       height="1040"
-      on.mount={paint_scenery.draw(fresh_pen(element) else return)}
+      on.mount={await keep_painted(element, paint_scenery.draw)}
     ></canvas>
     if game.is_over {
       <canvas
@@ -47,7 +49,7 @@ pub view Chart() {
         key={game.hunt.lake.number}
         width="2000"
         height="1040"
-        on.mount={paint_valley.draw(fresh_pen(element) else return, game.hunt.lake.scene)}
+        on.mount={await keep_painted(element, pen => paint_valley.draw(pen, game.hunt.lake.scene))}
       ></canvas>
     }
     <canvas id="arcs" class.faded={game.is_over} width="2000" height="1040"></canvas>
@@ -113,10 +115,18 @@ view Knocks() {
 
 fn percent_down(depth: F64) -> F64 { (depth + sky_height) * 100.0 / chart_height }
 
-// Wipes one of the canvases, once it's on the page.
-fn layer(id: Str) -> Pen? {
+// One of the canvases, once it's on the page.
+fn layer(id: Str) -> HTMLCanvasElement? {
   await next_draw()
-  fresh_pen(try document.get_element_by_id(id)?.as<HTMLCanvasElement>())
+  document.get_element_by_id(id)?.as<HTMLCanvasElement>()
+}
+
+// Paints a canvas now, and again each time that the browser wipes it in a reset of its graphics.
+fn keep_painted(canvas: HTMLCanvasElement, draw: fn(Pen)) {
+  loop {
+    draw(fresh_pen(canvas) else return)
+    _ = await canvas.next_contextrestored()
+  }
 }
 
 // Pointing at the sky only rows the boat. Pointing into the water moves the sight there too.
