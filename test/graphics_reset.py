@@ -21,7 +21,7 @@ def layers(tab):
 
 
 def expect_chart_to_survive_reset(browser, tab):
-    tab.run("new Promise(done => requestAnimationFrame(() => requestAnimationFrame(done)))")
+    tab.next_frame()
     before = layers(tab)
     tab.run("""
         window.restored = new Set();
@@ -35,16 +35,9 @@ def expect_chart_to_survive_reset(browser, tab):
         assert time.monotonic() < end, f"of {len(before)} canvases, {lost} didn't come back"
 
 
-def open_still(browser, voyage):
-    """With reduced motion the boat doesn't bob, so one frame is just like the next."""
-    tab = browser.open(voyage)
-    stillness = {"name": "prefers-reduced-motion", "value": "reduce"}
-    tab.call("Emulation.setEmulatedMedia", features=[stillness])
-    return tab
-
-
 def the_chart_and_the_valley_come_back(browser):
-    tab = open_still(browser, {"lake": 40, "pings": SEVEN_PINGS})
+    tab = browser.open({"lake": 40, "pings": SEVEN_PINGS})
+    tab.emulate()
     expect_chart_to_survive_reset(browser, tab)
     tab.hook_from(62)
     tab.wait_until("document.querySelector('#valley') !== null")
@@ -53,7 +46,8 @@ def the_chart_and_the_valley_come_back(browser):
 
 def every_canvas_comes_back_as_it_was_last_painted(browser):
     """Each reset follows moves that change the picture, so a stale one can't pass."""
-    tab = open_still(browser, {"lake": 40, "pings": SEVEN_PINGS, "hooks": [53, 65]})
+    tab = browser.open({"lake": 40, "pings": SEVEN_PINGS, "hooks": [53, 65]})
+    tab.emulate()
     for label in ["Study ping 3", "Later echo", "Discount", "Mark vane"]:
         tab.click(label)
     tab.hook_from(59)

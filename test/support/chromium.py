@@ -117,6 +117,15 @@ class Tab:
         assert "exceptionDetails" not in reply, (script, reply)
         return reply["result"].get("value")
 
+    def emulate(self, **media):
+        """Sets media features, and reduces motion so that one frame is just like the next."""
+        media["prefers_reduced_motion"] = "reduce"
+        features = [{"name": name.replace("_", "-"), "value": media[name]} for name in media]
+        self.call("Emulation.setEmulatedMedia", features=features)
+
+    def next_frame(self):
+        self.run("new Promise(done => requestAnimationFrame(() => requestAnimationFrame(done)))")
+
     def wait_until(self, condition, seconds=30):
         end = time.monotonic() + seconds
         while not self.run(condition):

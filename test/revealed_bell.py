@@ -1,0 +1,72 @@
+#!/usr/bin/env -S python3 -B
+"""Looks at the bell, the knocks' circles and the hooks' crosses, in pictures of the built page."""
+import math
+
+from support import chromium
+from support.pictures import Picture, box_of, contrast, pixels_round
+
+SIZES = [(1280, 800), (390, 844)]
+TINTS = [(80, 215, 165), (150, 180, 255), (255, 205, 95)]
+CIRCLES = """[...document.querySelectorAll(".knocks circle")].map(
+    it => [it.cx, it.cy, it.r].map(length => length.baseVal.value))"""
+
+
+class Chart:
+    def __init__(self, tab):
+        tab.emulate()
+        self.box = box_of(tab, ".chart")
+        self.meter = self.box["width"] / 100
+        self.circles = tab.run(CIRCLES)
+        self.seen, self.bare = Picture(tab), Picture(tab, without=".knocks circle")
+
+    def near(self, x, depth, reach):
+        """The pixels within `reach` of a place that's given in meters."""
+        left, top = self.box["x"] + x * self.meter, self.box["y"] + (depth + 9) * self.meter
+        return pixels_round(left, top, reach)
+
+    def circle_contrast(self, x, depth):
+        return max(contrast(self.seen.at(*it), self.bare.at(*it)) for it in self.near(x, depth, 1))
+
+    def has_tint(self, x, depth):
+        colors = [self.seen.at(*it) for it in self.near(x, depth, 1)]
+        return any(math.dist(color, tint) < 75 for color in colors for tint in TINTS)
+
+
+def rim(x, depth, radius):
+    """Places all round a circle, as far as it's on the chart and clear of the ruler."""
+    angles = [math.tau * i / 36 for i in range(36)]
+    places = [(x + radius * math.cos(it), depth + radius * math.sin(it)) for it in angles]
+    return [(x, depth) for x, depth in places if 1 < x < 99 and depth < 38]
+
+
+def expect_plain_ending(tab, bell):
+    chart, middle = Chart(tab), (bell[0], bell[1] + 1)
+    for pixel in chart.near(*middle, 2.2 * chart.meter):
+        assert chart.seen.at(*pixel) == chart.bare.at(*pixel), f"a circle crowds the bell at {bell}"
+
+    bronze = [it for it in chart.near(*middle, 10) if is_bronze(chart.seen.at(*it))]
+    assert len(bronze) >= 35, f"the bell at {bell} has only {len(bronze)} pixels"
+    for x, depth, radius in chart.circles:
+        assert chart.has_tint(x, depth), f"the cross at {x} m has faded"
+        clear = [it for it in rim(x, depth, radius) if math.dist(it, middle) > 3.5]
+        shown = [it for it in clear if chart.circle_contrast(*it) > 1.5]
+        assert len(shown) >= max(0.75 * len(clear), 6), f"the circle at {x} m has faded"
+    return chart
+
+
+def is_bronze(color):
+    red, green, blue = color
+    return red > 180 and red > green > blue
+
+
+def three_circles_leave_the_bell_plain(browser, size):
+    tab = browser.open({"lake": 40, "hooks": [53, 65]}, size)
+    tab.hook_from(59)
+    tab.wait_until("document.querySelector('#valley') !== null")
+    assert len(expect_plain_ending(tab, (62, 31.9)).circles) == 3
+    tab.close()
+
+
+with chromium.start("--mute-audio", "--hide-scrollbars") as browser:
+    for size in SIZES:
+        three_circles_leave_the_bell_plain(browser, size)
