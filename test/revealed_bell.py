@@ -1,6 +1,9 @@
 #!/usr/bin/env -S python3 -B
 """Looks at the bell, the knocks' circles and the hooks' crosses, in pictures of the built page."""
+import json
 import math
+import random
+import re
 
 from support import chromium
 from support.pictures import Picture, box_of, contrast, pixels_round
@@ -67,6 +70,51 @@ def three_circles_leave_the_bell_plain(browser, size):
     tab.close()
 
 
+def receive(tab, voyage):
+    """Saves a voyage as another tab would."""
+    tab.run(f"""{{
+        const frame = document.body.appendChild(document.createElement("iframe"));
+        frame.contentWindow.localStorage.voyage = JSON.stringify({json.dumps(voyage)});
+        frame.remove();
+    }}""")
+    tally = "document.querySelector('#tally').textContent"
+    tab.wait_until(f"{tally}.startsWith('Lake {voyage['lake']} ')")
+
+
+def bell_of(tab):
+    advice = tab.run("document.querySelector('#advice').textContent")
+    found = re.search(r"(\d+) m along and ([\d.]+) m down", advice)
+    return int(found[1]), float(found[2])
+
+
+def near_misses_leave_the_bell_plain_in_any_lake(browser):
+    """Each ending takes the place of the one before, so nothing may be left from that."""
+    draw, bells, circles = random.Random(1), {}, 0
+    tab = browser.open({"lake": 1})
+    for lake in sorted(draw.sample(range(2, 366), 8)):
+        receive(tab, {"lake": lake, "hooks": [1, 2, 3]})
+        bells[lake] = bell_of(tab)
+    for i, (lake, bell) in enumerate(bells.items()):
+        gaps = [2, draw.randint(3, 4), draw.randint(5, 7)]
+        hooks = [bell[0] + draw.choice([-gap, gap]) for gap in gaps]
+        receive(tab, {"lake": lake, "laps": 1, "hooks": hooks})
+        tab.resize(*SIZES[i % 2])
+        circles += len(expect_plain_ending(tab, bell).circles)
+    assert circles >= 16
+    tab.close()
+
+
+def a_search_has_bold_circles_with_no_gap_at_the_bell(browser, size):
+    tab = browser.open({"lake": 40, "hooks": [53, 59]}, size)
+    chart = Chart(tab)
+    assert len(chart.circles) == 2
+    for x, depth in [place for circle in chart.circles for place in rim(*circle)] + [(62, 31.9)]:
+        assert chart.circle_contrast(x, depth) > 7, f"a circle is faint at {x}, {depth}"
+    tab.close()
+
+
 with chromium.start("--mute-audio", "--hide-scrollbars") as browser:
     for size in SIZES:
+        a_search_has_bold_circles_with_no_gap_at_the_bell(browser, size)
         three_circles_leave_the_bell_plain(browser, size)
+    near_misses_leave_the_bell_plain_in_any_lake(browser)
