@@ -76,8 +76,10 @@ If the browser's graphics are reset, the whole chart comes back by itself.
   from where the hook stopped, and rounded down to a centimeter. Nothing else answers, and there are no double
   bounces. So silence means that the bell is either further off or hidden.
 - **What's shown.** The advice for that miss ends with the distance, as in "The bell echoes the knock from 4.0 m
-  away." The chart has a bold gold circle of that radius around the hook's cross, until the next lake, whichever
-  arcs are hidden. The last hook gets its circle too, but the closing message doesn't mention it.
+  away." The chart has a bold gold circle of that radius around the hook's cross, whichever arcs are hidden. The
+  last hook gets its circle too, but the closing message doesn't mention it.
+- **The end.** Once the valley is shown, the circles are thin and stop short of the bell's place, and they and the
+  crosses stay until the next lake. On a narrow chart, a bell that wasn't raised is drawn up to 1.6 times its size.
 - **When.** Both appear as the hook lands. A reload or another tab doesn't show a hook going down, so there it
   has landed at once, with its cross, its advice and its circle.
 - **A knock isn't a ping.** It costs none, has no row in the log and no blip, and can't be discounted or set
@@ -155,7 +157,7 @@ Two gaps apply to all of these rules.
 - Only tested, but on all 99 positions in all 365 lakes: that a miss stops on the first thing under the boat,
   and that its echo agrees with a separate model.
 - Only tested: that nothing shows until the hook lands, that the sight doesn't count a circle, and that other
-  tabs and older saves get theirs. The circles' color and boldness were only checked by eye.
+  tabs and older saves get theirs. So is that the circles are bold in a search, and leave the bell clear at the end.
 
 **The log keeps every ping in order** (`search.stet`, `expedition.stet`, `app.stet`).
 - Proved: a ping goes on the end of the log with all that it heard. One from a new place is never

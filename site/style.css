@@ -41,6 +41,11 @@ h2 { font-size: 1.25rem; }
 :is(.logbook, .mark-list) tr { --row-background: var(--panel); }
 :is(.logbook, .mark-list) tr:has([aria-current="true"]) { --row-background: #1b3a50; }
 
+/* These match the tints in voices.stet. */
+.voice-mud { color: rgb(80 215 165); }
+.voice-stone { color: rgb(150 180 255); }
+.voice-metal { color: rgb(255 205 95); }
+
 /* A dark middle makes a mark stand out from the arcs that cross it. */
 .mark svg { fill: #060e17d0; stroke-width: 3; }
 

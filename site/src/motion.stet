@@ -79,7 +79,10 @@ fn draw_tackle(pen: Pen, rowboat: Rowboat) {
     }
     :lost => {
       (x, y) = place(game.hunt.lake.crown)
-      paint_hook.draw_bell(pen, x, y, 0.0)
+
+      // On a phone, its true size is too few pixels to show a shape.
+      size = (640.0 / F64(pen.canvas.client_width)).clamp(1.0, 1.6)
+      paint_hook.draw_bell(pen, x, y, 0.0, size: size)
     }
   }
 }

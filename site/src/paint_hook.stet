@@ -30,11 +30,12 @@ pub fn draw_misses(pen: Pen, casts: [Cast]) {
   }
 }
 
-// The bell hangs from its crown, which is at x and y.
-pub fn draw_bell(pen: Pen, x: F64, y: F64, swing: F64) {
+// The bell hangs from its crown, which is at x and y. It's magnified about its middle.
+pub fn draw_bell(pen: Pen, x: F64, y: F64, swing: F64, size: F64 = 1.0) {
   halo(pen, x, y + 1.0, 7.0, tint(:metal), 0.55)
   pen.save()
-  pen.translate(x, y)
+  pen.translate(x, y + 1.0 - size)
+  pen.scale(size, size)
   pen.rotate(swing)
   pen.fill_style = "#8a5a1c"
   fill_disc(pen, swing, 2.05, 0.24)
@@ -49,6 +50,11 @@ pub fn draw_bell(pen: Pen, x: F64, y: F64, swing: F64) {
   pen.move_to(-1.1, 2.0)
   pen.bezier_curve_to(-0.4, 1.3, -0.85, 0.25, 0, 0.25)
   pen.bezier_curve_to(0.85, 0.25, 0.4, 1.3, 1.1, 2.0)
+
+  // A dark edge sets it off from its own glow.
+  pen.stroke_style = "#1c1204"
+  pen.line_width = 0.3
+  pen.stroke()
   pen.fill()
   stroke_line(pen, "#ffe09a", 0.14, [(-1.08, 1.97), (1.08, 1.97)])
   pen.begin_path()

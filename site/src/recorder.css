@@ -4,11 +4,6 @@ p { flex: 1; margin: 0; font-size: 0.85rem; line-height: 1.15; color: var(--mute
 .buttons { display: flex; gap: 0.3rem; margin-inline-start: auto; }
 .discount { min-width: 5.2rem; }
 
-/* These match the tints in voices.stet. */
-.voice-mud { color: rgb(80 215 165); }
-.voice-stone { color: rgb(150 180 255); }
-.voice-metal { color: rgb(255 205 95); }
-
 .lanes { display: grid; grid-template-columns: auto minmax(0, 1fr); gap: 2px 0.7rem; align-items: end; }
 label { display: flex; align-items: center; gap: 0.4rem; min-height: 0; font-size: 0.85rem; }
 .lane { width: 100%; height: 1.8rem; box-shadow: 0 1px var(--line); cursor: pointer; }

@@ -103,7 +103,7 @@ test "each echo is in its own voice's lane, with its own height and width" {
 expect outline(Blip { range: 3000, voice: :mud, loudness: 40, blur: 22 })
   == "M3000 100 m-44 0 c22 0 22 -92 44 -92 s22 92 44 92"
 
-const styles: [u8] = embed "recorder.css"
+const styles: [u8] = embed "../style.css"
 
 test "a lane has the same color as its arcs" {
   voice = Material.all[each(0..3)]
