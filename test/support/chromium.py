@@ -67,7 +67,7 @@ class Browser:
         self.process.stdin.flush()
         while True:
             while b"\0" not in self.unread:
-                more = self.process.stdout.read1()
+                more = self.process.stdout.read1(1 << 20)
                 assert more, "Chromium has ended"
                 self.unread += more
             text, self.unread = self.unread.split(b"\0", 1)

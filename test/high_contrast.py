@@ -1,0 +1,56 @@
+#!/usr/bin/env -S python3 -B
+"""Looks at the built page with forced colors, in a light theme and a dark one."""
+import math
+
+from support import chromium
+from support.chromium import SEVEN_PINGS
+from support.pictures import Picture, box_of, contrast
+
+MARKS = [{"position": 70, "depth": 1550}, {"position": 10, "depth": 1000}]
+
+
+def open_in(browser, theme, **moves):
+    tab = browser.open({"lake": 40, "pings": SEVEN_PINGS, "marks": MARKS, **moves})
+    tab.emulate(forced_colors="active", prefers_color_scheme=theme)
+    return tab
+
+
+def pixels_in(box):
+    columns = range(math.floor(box["left"]), math.ceil(box["right"]))
+    return [(x, y) for x in columns for y in range(math.floor(box["top"]), math.ceil(box["bottom"]))]
+
+
+def standing_out(box, seen, other, ratio=3):
+    """The colors in a box that contrast with the same pixels of another picture."""
+    pairs = [(seen.at(*pixel), other.at(*pixel)) for pixel in pixels_in(box)]
+    return [color for color, behind in pairs if contrast(color, behind) >= ratio]
+
+
+def mark_color(tab, selector):
+    shown = standing_out(box_of(tab, selector), Picture(tab), Picture(tab, without=selector))
+    assert len(shown) >= 40, f"{selector} is lost in the water"
+    return max(set(shown), key=shown.count)
+
+
+def the_picked_blip_and_the_marks_stand_out(browser, theme):
+    tab = open_in(browser, theme)
+    unpicked = Picture(tab)
+    tab.click("Later echo")
+    tab.wait_until("document.querySelector('#picked').textContent.includes('19.9 m')")
+    box, seen = box_of(tab, ".picked"), Picture(tab)
+    assert len(standing_out(box, seen, Picture(tab, without=".picked"))) >= 50, "the blip is lost"
+    assert len(standing_out(box, seen, unpicked)) >= 50, "the blip looks like the others"
+    for position in [70, 10]:
+        mark_color(tab, f'.mark[style*="left: {position}%"]')
+
+    tab.hook_from(62)
+    tab.wait_until("document.querySelector('#valley') !== null")
+    right = mark_color(tab, '.mark.right[style*="left: 70%"]')
+    wrong = mark_color(tab, '.mark.wrong[style*="left: 10%"]')
+    assert math.dist(right, wrong) > 100, "right and wrong look alike"
+    tab.close()
+
+
+with chromium.start("--mute-audio", "--hide-scrollbars") as browser:
+    for theme in ["light", "dark"]:
+        the_picked_blip_and_the_marks_stand_out(browser, theme)
