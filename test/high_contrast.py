@@ -51,6 +51,44 @@ def the_picked_blip_and_the_marks_stand_out(browser, theme):
     tab.close()
 
 
+# Every shape that's markup, and so has colors that a theme may or may not replace.
+SHAPES = ":is(.chart svg > :not(g, mask), .chart svg > g > *, .lane > *)"
+
+
+def expect_every_shape_to_show(tab):
+    seen, bare = Picture(tab), Picture(tab, without=SHAPES)
+    shapes = tab.run(f"""[...document.querySelectorAll('{SHAPES}')].map(
+        it => [it.outerHTML, it.getBoundingClientRect().toJSON()])""")
+    assert len(shapes) > 22
+    for shape, box in shapes:
+        assert standing_out(box, seen, bare), f"this can't be seen: {shape}"
+
+
+def every_shape_shows_and_any_blip_can_be_seen_to_be_picked(browser, theme):
+    tab = open_in(browser, theme, hooks=[53, 59])
+    for label in ["Later echo"] * 3 + ["Discount", "Study ping 7"]:
+        tab.click(label)
+    expect_every_shape_to_show(tab)
+
+    unpicked, kinds = Picture(tab), set()
+    for _ in range(22):
+        tab.click("Later echo")
+        kind = tab.run("""[document.querySelector(".picked")].flatMap(
+            it => [...it.classList, ...it.parentNode.classList]).join()""")
+        if kind not in kinds:
+            kinds.add(kind)
+            changed = standing_out(box_of(tab, ".picked"), Picture(tab), unpicked, ratio=2)
+            assert len(changed) >= 20, f"picking doesn't show on {kind}"
+
+    # There's a blip of each voice, one that's set aside, and one that's discounted.
+    assert len(kinds) == 5
+    tab.hook_from(65)
+    tab.wait_until("document.querySelector('#valley') !== null")
+    expect_every_shape_to_show(tab)
+    tab.close()
+
+
 with chromium.start("--mute-audio", "--hide-scrollbars") as browser:
     for theme in ["light", "dark"]:
         the_picked_blip_and_the_marks_stand_out(browser, theme)
+        every_shape_shows_and_any_blip_can_be_seen_to_be_picked(browser, theme)
