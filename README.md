@@ -36,7 +36,8 @@ controls stand beside the chart. Dragging on the chart rows, and a swipe anywher
 
 Sound off silences every open tab at once. What was playing, or was still to come, doesn't resume with Sound on.
 
-If the browser's graphics are reset, the whole chart comes back by itself.
+If the browser's graphics are reset, the whole chart comes back by itself. In a high-contrast theme the chart
+and its marks keep their own colors, and the picked blip takes the color of the theme's text.
 
 ## The sketch
 

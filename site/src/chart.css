@@ -15,7 +15,8 @@ canvas, .knocks { position: absolute; inset: 0; width: 100%; height: 100%; }
 .across { bottom: 0.3rem; translate: -50% 0; }
 .down { left: 0.4rem; translate: 0 -120%; }
 
-.mark { position: absolute; display: flex; translate: -50% -50%; font-size: clamp(0.85rem, 1.5vw, 1.2rem); color: var(--marked); pointer-events: none; }
+/* A high-contrast theme leaves the water dark, so the marks have to keep their own colors too. */
+.mark { position: absolute; display: flex; translate: -50% -50%; font-size: clamp(0.85rem, 1.5vw, 1.2rem); color: var(--marked); forced-color-adjust: none; pointer-events: none; }
 .mark.right { color: var(--right); }
 .mark.wrong { color: var(--wrong); }
 

@@ -13,6 +13,12 @@ path.discounted { color: #7b8b98; fill: none; stroke-dasharray: 2 2; }
 path.set-aside { color: var(--marked); fill: var(--marked); fill-opacity: 0.3; }
 path.picked { color: white; fill-opacity: 1; }
 
+/* A high-contrast theme chooses the trace's background, so the blips have to use its ink. */
+@media (forced-colors: active) {
+  path { stroke: color-mix(in srgb, currentColor 55%, CanvasText); }
+  path.picked { color: CanvasText; stroke-width: 2; }
+}
+
 .axis { grid-column: 2; position: relative; height: 1rem; }
 .axis span { position: absolute; translate: -50% 0; font-size: 0.68rem; white-space: nowrap; color: #86a6b6; }
 
