@@ -14,6 +14,7 @@ pub data Sketch { voice: Material, fixes: List<Fix>, strokes: List<(Fix, Fix)> }
 data Fan { center: F64, radii: List<F64> }
 
 const tolerance = 1.5
+const fewest_arcs = 3
 
 // Arcs from pings that are closer than this cross at too fine an angle to fix a point.
 const shortest_baseline = 4.0 * F64(meter)
@@ -26,7 +27,7 @@ pub fn of(arcs: [Arc], voice: Material) -> Sketch {
 // With more pings in earshot, more arcs meet by chance, and stone has about twice as many as mud.
 fn arcs_needed(fans: [Fan], fix: Fix, voice: Material) -> Int {
   pings = fans.count(fan => fan.distance_to(fix) <= F64(longest_range))
-  3 + pings / (if voice == :mud { 14 } else { 7 })
+  fewest_arcs + pings / (if voice == :mud { 14 } else { 7 })
 }
 
 // A ping that's more than 60 m from a point has no say in how many arcs that point needs, wherever
@@ -64,7 +65,11 @@ fn find_fixes(take fans: List<Fan>, voice: Material) -> List<Fix> {
   var candidates = List<(Fix, Int)>()
   for fix in crossings(fans) {
     count = support(fans, fix)
-    if count >= arcs_needed(fans, fix, voice) { candidates.push((fix, count)) }
+
+    // The first test is only a shortcut, since most crossings have just their own two arcs.
+    if count >= fewest_arcs and count >= arcs_needed(fans, fix, voice) {
+      candidates.push((fix, count))
+    }
   }
 
   candidates.sort_by(((_, count)) => -count)
