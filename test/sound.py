@@ -83,7 +83,7 @@ def every_sound_stops_for_good(browser, is_switched_elsewhere):
         expect_sound(tab, start)
         switch.show()
         switch.click("Sound on")
-        tab.wait_until("localStorage.sound == 'false'")
+        tab.wait_until("document.body.textContent.includes('Sound off')")
         expect_silence(tab, 0.3)
         switch.click("Sound off")
         expect_silence(tab, 1.5)
