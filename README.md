@@ -194,12 +194,14 @@ Two gaps apply to all of these rules.
 - Proved: the number of arcs that a point needs is the same with or without a ping that's over 60 m from it.
 - Only tested: what that number is, that the sketch goes by it, and the finding and joining of the points.
 
-The sight, the drawing, the controls and which blip a click picks are only tested. So is the silence after Sound
-off, by a script that meters the built page's audio. No test checks what the tones are.
+The sight, the drawing, the layout, the controls and which blip a click picks are only tested. So are the silence
+after Sound off, the return from a graphics reset and the high-contrast themes, by scripts that drive the built
+page. Phones and themes were only emulated, and no test checks what the tones are.
 
 ## The code
 
-It's all in site/src.
+It's all in site/src. The scripts in test/ do what Stet's page tests can't: they listen, restart the GPU, force
+the colors and read screenshots.
 
 | Files | Job |
 |-|-|
