@@ -98,6 +98,11 @@ and its marks keep their own colors, and the picked blip takes the color of the 
 - **Tabs agree unless they move at the same instant.** Then each lists its own ping first, and a reload
   gives the order that was saved last. If both spend the last ping, or both end the search, only one of
   those moves is saved, and a discount or a change to the marks can be lost too.
+- **A hook can be seen in the wrong lake.** If another tab ends the search while this tab's hook is going down,
+  and this tab goes straight on, the hook is seen to sink in the next lake, and may toll its bell. No hook is
+  spent there.
+- **The sketch can depend on the order of the pings.**
+- **When storage is full,** the page says so and play goes on, but a reload loses those moves.
 
 ## The rules, and what's proved
 
