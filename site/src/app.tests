@@ -1,6 +1,6 @@
 import test_tabs { css }
 import ./playing {
-  advice, aim, hook_from, mark_at, open_game, open_lake_40, ping_from, resume_game,
+  Screen, advice, aim, hook_from, mark_at, open_game, open_lake_40, ping_from, resume_game,
   vanes_of_lake_40,
 }
 
@@ -23,11 +23,7 @@ test "the tale gives way to the first ping, and the advice follows the search" {
 }
 
 test "the page fits a phone, where a touch that's interrupted lets go of the boat" {
-  tab = test_tabs.open_blank_tab()
-  tab.add_touch_screen()
-  tab.resize(360, 740)
-  tab.visit("/")
-  tab.set_frame_rate(4)
+  tab = open_game(touch_screen: Screen { width: 360, height: 740 })
   width = tab.bounding_box(css(".chart")).width
   tab.finger_down(css(".chart"), 0.2 * width, 10.0)
   tab.finger_move(css(".chart"), 0.6 * width, 10.0)

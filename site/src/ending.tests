@@ -1,6 +1,6 @@
 import test_tabs { css, wait }
 import ./playing {
-  hook_from, ink, mark_at, open_game, open_lake_40, pick_ring, ping_from, resume_game,
+  hook_from, ink, mark_at, marks_column, open_game, open_lake_40, pick_ring, ping_from, resume_game,
 }
 
 with test_tabs
@@ -62,7 +62,7 @@ test "at the end, each mark is shown as right or wrong, and can't be changed" {
   expect tab.is_visible("Your marks set aside 4 of the bell's echoes.")
 
   tab.press("m")
-  expect tab.texts(css(".mark-list td:nth-child(1)")) == [
+  expect marks_column(tab, "Place") == [
     "26 m along, 17.2 m down Right",
     "26 m along, 18.9 m down Right",
     "39 m along, 22.3 m down Wrong",

@@ -101,11 +101,11 @@ test "the last hook gets its circle and the usual closing words, and the next la
 }
 
 // The page wrote this before there were knocks.
-const older_save = `{"lake":40,"laps":0,"earlier_bells":0,"pings":[7,21,36,50,64,79,93],"hooks":[67],"discounted":[],"marks":[],"lake_fingerprint":1451304322,"log_fingerprint":1337126544}`
+const save_before_knocks = `{"lake":40,"laps":0,"earlier_bells":0,"pings":[7,21,36,50,64,79,93],"hooks":[67],"discounted":[],"marks":[],"lake_fingerprint":1451304322,"log_fingerprint":1337126544}`
 
 test "a miss in an older save gets its circle, and tabs and reloads agree" {
   set_time_limit(120s)
-  first = resume_game(older_save)
+  first = resume_game(save_before_knocks)
   expect circles(first) == ["(67, 32.3) 5.01"]
   expect advice(first)[1].ends_with(" The bell echoes the knock from 5.0 m away.")
   second = open_game()

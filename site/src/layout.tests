@@ -1,22 +1,13 @@
-import test_tabs { BrowserTab, css, open_blank_tab }
+import test_tabs { BrowserTab, css }
+import ./playing { Screen, open_game }
 
 with test_tabs
 
-data Screen { width: Int, height: Int }
+const fresh_lake_40 = `{"lake": 40}`
 
-fn open_on(screen: Screen) -> BrowserTab {
-  tab = open_blank_tab()
-  tab.add_touch_screen()
-  tab.resize(screen.width, screen.height)
-  tab.store(:local, "voyage", `{"lake": 40}`)
-  tab.visit("/")
-  tab.set_frame_rate(4)
-  tab
-}
-
-fn Screen.shows_all_of(self, tab: BrowserTab, target: Str) -> Bool {
+fn is_all_on(screen: Screen, tab: BrowserTab, target: Str) -> Bool {
   box = tab.bounding_box(target)
-  0.0 <= box.x <= F64(@width) - box.width and 0.0 <= box.y <= F64(@height) - box.height
+  0.0 <= box.x <= F64(screen.width) - box.width and 0.0 <= box.y <= F64(screen.height) - box.height
 }
 
 const needed_to_play: List<Text> = [css(".chart"), "Ping", "Lower hook"]
@@ -24,8 +15,8 @@ const needed_to_play: List<Text> = [css(".chart"), "Ping", "Lower hook"]
 test "a phone that's held sideways can be played, and swipes reach the rest of the page" {
   set_time_limit(120s)
   screen = each(Screen { width: 844, height: 390 }, Screen { width: 667, height: 375 })
-  tab = open_on(screen)
-  for target in needed_to_play { expect screen.shows_all_of(tab, target) }
+  tab = open_game(save: fresh_lake_40, touch_screen: screen)
+  for target in needed_to_play { expect is_all_on(screen, tab, target) }
   chart = tab.bounding_box(css(".chart"))
   expect chart.width >= 370.0
 
@@ -39,14 +30,14 @@ test "a phone that's held sideways can be played, and swipes reach the rest of t
   // Each swipe starts well in from the right edge, where a thumb would.
   for target in ["Mark vane", css(".lanes"), css(".logbook table")] {
     for _ in 0..8 {
-      if screen.shows_all_of(tab, target) { break }
+      if is_all_on(screen, tab, target) { break }
       (x, y) = (F64(screen.width - 90), 250.0 - tab.bounding_box(css("main")).y)
       tab.finger_down(css("main"), x, y)
       tab.finger_move(css("main"), x, y - 150.0)
       tab.finger_up()
     }
 
-    expect screen.shows_all_of(tab, target) and not tab.overflows_horizontally(css("html"))
+    expect is_all_on(screen, tab, target) and not tab.overflows_horizontally(css("html"))
   }
 }
 
@@ -55,7 +46,7 @@ const phones = [(320, 568), (360, 640), (375, 667), (360, 800), (390, 844), (412
 
 test "any phone shows the chart and both buttons, and turning it never shrinks the chart" {
   set_time_limit(120s)
-  tab = open_on(Screen { width: 390, height: 844 })
+  tab = open_game(save: fresh_lake_40, touch_screen: Screen { width: 390, height: 844 })
   for (short, long) in phones {
     var upright_width = 0.0
 
@@ -63,7 +54,7 @@ test "any phone shows the chart and both buttons, and turning it never shrinks t
     for (width, height) in [(short, long), (long, short), (long, max(short - 100, 260))] {
       tab.resize(width, height)
       screen = Screen { width, height }
-      for target in needed_to_play { expect screen.shows_all_of(tab, target) }
+      for target in needed_to_play { expect is_all_on(screen, tab, target) }
       chart = tab.bounding_box(css(".chart"))
       if width == short { upright_width = chart.width }
       expect chart.width >= upright_width and not tab.overflows_horizontally(css("html"))
@@ -74,7 +65,7 @@ test "any phone shows the chart and both buttons, and turning it never shrinks t
 
 test "an upright phone and a wide screen have the controls under the chart" {
   (width, height, chart_width) = each((390, 844, 370.8), (1280, 800, 908.0))
-  tab = open_on(Screen { width, height })
+  tab = open_game(save: fresh_lake_40, touch_screen: Screen { width, height })
   (chart, controls) = (tab.bounding_box(css(".chart")), tab.bounding_box(css(".controls")))
   expect chart.width.is_near(chart_width, 0.1)
   expect (controls.x, controls.width) == (chart.x, chart.width)

@@ -1,16 +1,18 @@
-import test_tabs { BrowserTab, css, wait }
-import ./playing { aim, hook_from, mark_at, open_game, open_lake_40, resume_game, vanes_of_lake_40 }
+import test_tabs { css, wait }
+import ./playing {
+  aim, hook_from, log_column, mark_at, marks_column, open_game, open_lake_40, resume_game,
+  vanes_of_lake_40,
+}
+import ./samples { seven_pings }
 
 with test_tabs
-
-fn places(tab: BrowserTab) -> List<Text> { tab.texts(css(".mark-list td:nth-child(1)")) }
 
 test "marks are listed from west to east, shallower first, and drawn where they were made" {
   set_time_limit(120s)
   tab = open_lake_40()
   expect tab.is_visible("No marks yet.") and tab.count(css(".mark")) == 0
   mark_at(tab, [(70, 1550), (26, 1890), (26, 950), (9, 4200)])
-  expect places(tab) == [
+  expect marks_column(tab, "Place") == [
     "9 m along, 42.0 m down",
     "26 m along, 9.5 m down",
     "26 m along, 18.9 m down",
@@ -37,11 +39,11 @@ test "with every mark made, the button works only within a meter of one" {
     expect tab.is_enabled("Remove mark")
   }
 
-  before = places(tab)
+  before = marks_column(tab, "Place")
   aim(tab, (26, 2000))
   expect tab.is_disabled("Mark vane")
   tab.press("m")
-  expect places(tab) == before and before.size == 4
+  expect marks_column(tab, "Place") == before and before.size == 4
 }
 
 test "holding M counts as one press, and a mark costs nothing" {
@@ -93,15 +95,18 @@ test "a mark that's removed in one tab stays removed in both" {
   second = open_game()
   mark_at(first, [(26, 1890)])
   wait(1s)
-  expect places(second) == ["26 m along, 18.9 m down"]
+  expect marks_column(second, "Place") == ["26 m along, 18.9 m down"]
   aim(second, (26, 1890))
   second.click("Remove mark")
   mark_at(first, [(39, 2410)])
   wait(1s)
-  for tab in [first, second] { expect places(tab) == ["39 m along, 24.1 m down"] }
+  for tab in [first, second] {
+    expect marks_column(tab, "Place") == ["39 m along, 24.1 m down"]
+  }
+
   for tab in [first, second] {
     tab.reload()
-    expect places(tab) == ["39 m along, 24.1 m down"]
+    expect marks_column(tab, "Place") == ["39 m along, 24.1 m down"]
   }
 }
 
@@ -111,9 +116,9 @@ test "the button does what it says, even if another tab has just done the same" 
   tab = resume_game(if made == 1 { unmarked } else { marked })
   tab.store(:local, "voyage", if made == 1 { marked } else { unmarked }, is_heard: false)
   tab.click(button)
-  expect places(tab).size == made
+  expect marks_column(tab, "Place").size == made
   tab.reload()
-  expect places(tab).size == made
+  expect marks_column(tab, "Place").size == made
 }
 
 test "no mark is made in a search that another tab has just ended" {
@@ -133,13 +138,12 @@ test "the next lake has no marks" {
 }
 
 // The last version of the page that had no marks wrote this.
-const old_save = `{"lake":40,"laps":0,"earlier_bells":39,"pings":[7,21,36,50,64,79,93],"hooks":[],"discounted":[{"ping":2,"echo":3}],"lake_fingerprint":1451304322,"log_fingerprint":1337126544}`
+const save_before_marks = `{"lake":40,"laps":0,"earlier_bells":39,"pings":[7,21,36,50,64,79,93],"hooks":[],"discounted":[{"ping":2,"echo":3}],"lake_fingerprint":1451304322,"log_fingerprint":1337126544}`
 
 test "a save from before there were marks opens with none, and loses nothing" {
-  tab = resume_game(old_save)
+  tab = resume_game(save_before_marks)
   expect tab.texts(css("#tally")) == ["Lake 40 · 4 weathervanes · 39 bells raised"]
-  expect tab.texts(css(".logbook td:nth-child(2)"))
-    == ["7 m", "21 m", "36 m", "50 m", "64 m", "79 m", "93 m"]
-  expect tab.texts(css(".logbook td:nth-child(5)")) == ["0", "0", "1", "0", "0", "0", "0"]
+  expect log_column(tab, "From") == seven_pings.map(position => "{position} m")
+  expect log_column(tab, "Discounted") == ["0", "0", "1", "0", "0", "0", "0"]
   expect tab.is_visible("No marks yet.")
 }

@@ -1,26 +1,33 @@
-// Steps that the page tests share. They play on lake 1, where the bell's crown is 56 m along and
-// 31.14 m down, and the tip of the only weathervane is 86 m along and 15.2 m down.
-import test_tabs { BrowserTab, TestColor, css, open_blank_tab, open_tab, wait }
+// Steps that the page tests share.
+import json
+import test_tabs { BrowserTab, TestColor, css, open_blank_tab, wait }
+import ./samples { seven_pings }
 
-pub fn open_game() -> BrowserTab {
-  tab = open_tab("/")
-  tab.set_frame_rate(4)
-  tab
-}
+// In pixels.
+pub data Screen { width: Int, height: Int }
 
-// Opens the game on a voyage that was saved earlier.
-pub fn resume_game(save: Str) -> BrowserTab {
+// With nothing saved, the game opens on lake 1. There the bell's crown is 56 m along and 31.14 m
+// down, and the tip of the only weathervane is 86 m along and 15.2 m down.
+pub fn open_game(save: Str? = none, touch_screen: Screen? = none) -> BrowserTab {
   tab = open_blank_tab()
-  tab.store(:local, "voyage", save)
+  if touch_screen is some(screen) {
+    tab.add_touch_screen()
+    tab.resize(screen.width, screen.height)
+  }
+
+  if save is not none { tab.store(:local, "voyage", save) }
   tab.visit("/")
   tab.set_frame_rate(4)
   tab
 }
 
+// Opens the game on a voyage that was saved earlier.
+pub fn resume_game(save: Str) -> BrowserTab { open_game(save: save) }
+
 // In lake 40 the weathervanes' tops are at (26, 18.7), (39, 23.9), (70, 15.3) and (89, 21.0), and
 // the bell's is at (62, 31.9). These pings leave 50 gold arcs.
 pub fn open_lake_40() -> BrowserTab {
-  resume_game(`{"lake": 40, "pings": [7, 21, 36, 50, 64, 79, 93]}`)
+  resume_game("\{\"lake\": 40, \"pings\": {json.encode(seven_pings)}}")
 }
 
 pub const vanes_of_lake_40: List<(Int, Int)> = [(70, 1550), (26, 1890), (89, 2120), (39, 2410)]
@@ -71,6 +78,19 @@ pub fn hook_from(tab: BrowserTab, position: Int) {
 }
 
 pub fn advice(tab: BrowserTab) -> List<Text> { tab.texts(css("#advice > *")) }
+
+// The cells of the log that are under a heading.
+pub fn log_column(tab: BrowserTab, heading: Str) -> List<Text> { column(tab, ".logbook", heading) }
+
+// The same, for the list of marks.
+pub fn marks_column(tab: BrowserTab, heading: Str) -> List<Text> {
+  column(tab, ".mark-list", heading)
+}
+
+fn column(tab: BrowserTab, panel: Str, heading: Str) -> List<Text> {
+  index = tab.texts(css("{panel} th")).find(heading) else panic("no column is headed {heading}")
+  tab.texts(css("{panel} td:nth-child({index + 1})"))
+}
 
 // Clicks on the trace's line for metal, at a range in centimeters.
 pub fn pick_ring(tab: BrowserTab, range: F64) {

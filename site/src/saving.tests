@@ -1,9 +1,7 @@
-import test_tabs { BrowserTab, TestColor, css, open_blank_tab, wait }
-import ./playing { advice, hook_from, ink, open_game, ping_from, resume_game }
+import test_tabs { BrowserTab, TestColor, css, wait }
+import ./playing { advice, hook_from, ink, log_column, open_game, ping_from, resume_game }
 
 with test_tabs
-
-const places = css(".logbook td:nth-child(2)")
 
 test "the next lake starts with a clean chart, fewer pings and the bell counted" {
   tab = open_game()
@@ -31,7 +29,7 @@ test "a reload keeps the log, the discounts and the hooks" {
   tab.click("Later echo")
   tab.click("Discount")
   tab.reload()
-  expect tab.texts(places) == ["62 m", "30 m"] and tab.count(css("path.discounted")) == 1
+  expect log_column(tab, "From") == ["62 m", "30 m"] and tab.count(css("path.discounted")) == 1
   hook_from(tab, 86)
   tab.reload()
   expect advice(tab)[0] == "A weathervane" and ink(tab, "arcs", 86.0, 15.2).a == 255
@@ -64,15 +62,13 @@ test "two tabs add to the same log, even while one has its hook going down" {
   ping_from(second, [20])
   wait(1s)
   for tab in [first, second] {
-    expect tab.texts(places) == ["62 m", "20 m"] and tab.texts(css("#hooks-left")) == ["2"]
+    expect log_column(tab, "From") == ["62 m", "20 m"] and tab.texts(css("#hooks-left")) == ["2"]
     expect advice(tab)[1].starts_with("Your hook at 62 m")
   }
 }
 
 test "a save that can't be read starts a new voyage" {
-  tab = open_blank_tab()
-  tab.store(:local, "voyage", `{"lake": 9999, "pings": [500]}`)
-  tab.visit("/")
+  tab = resume_game(`{"lake": 9999, "pings": [500]}`)
   expect tab.has_text(css("#tally"), "Lake 1 ") and tab.is_visible("No pings yet.")
 }
 
@@ -87,9 +83,7 @@ test "a hook that's going down is dropped if another tab moves on to a new lake"
 // The other tests of the lakes run as native code, and a player gets JavaScript.
 test "a saved search finds the bell where it was released, in later lakes too" {
   (number, along, down) = each((2, 81, "30.0"), (364, 13, "19.9"), (365, 74, "28.0"))
-  tab = open_blank_tab()
-  tab.store(:local, "voyage", "\{\"lake\": {number}, \"hooks\": [{along}]}")
-  tab.visit("/")
+  tab = resume_game("\{\"lake\": {number}, \"hooks\": [{along}]}")
   expect advice(tab)[1].starts_with("You found it {along} m along and {down} m down")
 }
 
@@ -99,24 +93,21 @@ test "another tab's stale save can't shorten or reorder this tab's log" {
   ping_from(tab, [62, 30])
   tab.store(:local, "voyage", `{"lake": 1, "pings": [62]}`)
   wait(1s)
-  expect tab.texts(places) == ["62 m", "30 m"]
+  expect log_column(tab, "From") == ["62 m", "30 m"]
   tab.store(:local, "voyage", `{"lake": 1, "pings": [20, 30, 62]}`)
   wait(1s)
-  expect tab.texts(places) == ["62 m", "30 m", "20 m"]
+  expect log_column(tab, "From") == ["62 m", "30 m", "20 m"]
   tab.store(:local, "voyage", `{"lake": 1, "pings": [62, 40]}`)
   wait(1s)
   tab.reload()
-  expect tab.texts(places) == ["62 m", "30 m", "20 m", "40 m"]
+  expect log_column(tab, "From") == ["62 m", "30 m", "20 m", "40 m"]
 }
 
 test "the log outlasts a save that's erased or damaged under it" {
-  tab = open_blank_tab()
-  tab.store(:local, "voyage", `{"lake": 2, "pings": [62, 30]}`)
-  tab.visit("/")
-  tab.set_frame_rate(4)
+  tab = resume_game(`{"lake": 2, "pings": [62, 30]}`)
   tab.store(:local, "voyage", each(none, some("junk")))
   wait(1s)
-  expect tab.has_text(css("#tally"), "Lake 2 ") and tab.texts(places) == ["62 m", "30 m"]
+  expect tab.has_text(css("#tally"), "Lake 2 ") and log_column(tab, "From") == ["62 m", "30 m"]
 }
 
 test "a tab that starts afresh on a damaged save doesn't take this one back to lake 1" {
@@ -128,7 +119,7 @@ test "a tab that starts afresh on a damaged save doesn't take this one back to l
   fresh.reload()
   for open in [tab, fresh] {
     expect open.texts(css("#tally")) == ["Lake 40 · 4 weathervanes · 39 bells raised"]
-    expect open.texts(places) == ["62 m", "30 m"]
+    expect log_column(open, "From") == ["62 m", "30 m"]
   }
 }
 
@@ -139,7 +130,7 @@ test "a raised bell outlasts another tab's ping that was saved over it" {
   tab.store(:local, "voyage", `{"lake": 1, "pings": [20]}`)
   wait(1s)
   tab.reload()
-  expect advice(tab)[0] == "The bell is raised" and tab.texts(places) == ["20 m"]
+  expect advice(tab)[0] == "The bell is raised" and log_column(tab, "From") == ["20 m"]
 }
 
 test "a ping doesn't overwrite one that this tab hasn't heard of yet" {
@@ -147,7 +138,7 @@ test "a ping doesn't overwrite one that this tab hasn't heard of yet" {
   tab.store(:local, "voyage", `{"lake": 1, "pings": [20]}`, is_heard: false)
   ping_from(tab, [62])
   tab.reload()
-  expect tab.texts(places) == ["20 m", "62 m"]
+  expect log_column(tab, "From") == ["20 m", "62 m"]
 }
 
 test "a hook doesn't land in a new lake that this tab hasn't heard of yet" {
@@ -156,14 +147,14 @@ test "a hook doesn't land in a new lake that this tab hasn't heard of yet" {
   tab.click("Lower hook")
   wait(3s)
   expect tab.has_text(css("#tally"), "Lake 2 ") and tab.texts(css("#hooks-left")) == ["3"]
-  expect tab.texts(places) == ["20 m"]
+  expect log_column(tab, "From") == ["20 m"]
 }
 
 test "a ping isn't spent in a new lake that this tab hasn't heard of yet" {
   tab = open_game()
   tab.store(:local, "voyage", `{"lake": 7, "pings": [20]}`, is_heard: false)
   ping_from(tab, [55])
-  expect tab.has_text(css("#tally"), "Lake 7 ") and tab.texts(places) == ["20 m"]
+  expect tab.has_text(css("#tally"), "Lake 7 ") and log_column(tab, "From") == ["20 m"]
 }
 
 test "no move that's made on the chart of one lake changes another lake's save" {
@@ -212,6 +203,6 @@ test "the search goes on when nothing more can be saved" {
   ping_from(tab, [62])
   tab.set_storage_full(true)
   for key in [".", "d", "m", ".", "d", "right", "p"] { tab.press(key) }
-  expect tab.texts(places) == ["62 m", "63 m"] and tab.count(css(".mark")) == 1
-  expect tab.texts(css(".logbook td:nth-child(5)")) == ["2", "0"]
+  expect log_column(tab, "From") == ["62 m", "63 m"] and tab.count(css(".mark")) == 1
+  expect log_column(tab, "Discounted") == ["2", "0"]
 }

@@ -1,11 +1,10 @@
 import test_tabs { BrowserTab, css, wait }
 import ./playing {
-  aim, ink, mark_at, open_lake_40, pick_ring, ping_from, resume_game, vanes_of_lake_40,
+  aim, ink, mark_at, marks_column, open_lake_40, pick_ring, ping_from, resume_game,
+  vanes_of_lake_40,
 }
 
 with test_tabs
-
-const counts = css(".mark-list td:nth-child(2)")
 
 fn reading_at(tab: BrowserTab, place: (Int, Int)) -> Text {
   aim(tab, place)
@@ -17,9 +16,9 @@ test "marking the vanes thins a false crossing, and leaves the bell's" {
   tab = open_lake_40()
   expect reading_at(tab, (54, 3900)) == "4 pings" and tab.count(css(".convincing")) == 1
   mark_at(tab, vanes_of_lake_40)
-  expect tab.texts(css(".mark-list td:nth-child(1)")).map(place => Text(place[..4]))
+  expect marks_column(tab, "Place").map(place => Text(place[..4]))
     == ["26 m", "39 m", "70 m", "89 m"]
-  expect tab.texts(counts) == ["6 arcs", "7 arcs", "6 arcs", "5 arcs"]
+  expect marks_column(tab, "Sets aside") == ["6 arcs", "7 arcs", "6 arcs", "5 arcs"]
   expect reading_at(tab, (26, 1890)) == "0 pings, 6 set aside"
   expect reading_at(tab, (54, 3900)) == "2 pings, 2 set aside"
     and tab.count(css(".convincing")) == 0
@@ -30,7 +29,7 @@ test "an arc that two marks share counts for both, and comes back when both are 
   set_time_limit(120s)
   tab = open_lake_40()
   mark_at(tab, [(39, 2410), (54, 3900)])
-  expect tab.texts(counts) == ["7 arcs", "4 arcs"]
+  expect marks_column(tab, "Sets aside") == ["7 arcs", "4 arcs"]
   aim(tab, (39, 2410))
   tab.click("Remove mark")
   expect reading_at(tab, (39, 2410)) == "6 pings, 1 set aside"
@@ -45,13 +44,15 @@ test "a later ping's arc is set aside too, and a discounted echo never is" {
   mark_at(tab, [(26, 1890)])
   expect reading_at(tab, (26, 1890)) == "0 pings, 3 set aside"
   ping_from(tab, [50])
-  expect reading_at(tab, (26, 1890)) == "0 pings, 4 set aside" and tab.texts(counts) == ["4 arcs"]
+  expect reading_at(tab, (26, 1890)) == "0 pings, 4 set aside"
+    and marks_column(tab, "Sets aside") == ["4 arcs"]
 
   tab.click("Study ping 1")
   pick_ring(tab, 2665.0)
   expect tab.count(css(`path.picked.set-aside[d^="M2665 "]`)) == 1
   tab.click("Discount")
-  expect reading_at(tab, (26, 1890)) == "0 pings, 3 set aside" and tab.texts(counts) == ["3 arcs"]
+  expect reading_at(tab, (26, 1890)) == "0 pings, 3 set aside"
+    and marks_column(tab, "Sets aside") == ["3 arcs"]
   expect tab.count(css("path.set-aside")) == 0
   tab.click("Remove mark")
   expect reading_at(tab, (26, 1890)) == "3 pings"

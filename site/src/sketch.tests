@@ -1,10 +1,11 @@
 import random
 import ./boat { Position }
 import ./echoes { Blip }
-import ./lake { Lake, LakeNumber }
+import ./lake { LakeNumber }
 import ./outlines { Vector }
+import ./samples { pinged, seven_pings }
 import ./scene { Spot }
-import ./search { EchoId, Search }
+import ./search { EchoId }
 
 fn arc(center: Int, range: Int, voice: Material = :stone) -> Arc {
   Arc {
@@ -68,8 +69,7 @@ test "six even pings fix nine in ten of the corners that three of them hear, and
   voice = each(Material.mud, Material.stone)
   var fixes = 0, invented = 0, audible = 0, missed = 0
   for number in 1..=20 {
-    var hunt = Search(Lake(number))
-    for i in 1..=6 { _ = hunt.ping(14 * i) }
+    hunt = pinged(number, [14, 28, 42, 56, 70, 84])
     corners = hunt.lake.scene.corners.filter(corner => corner.material == voice)
     found = of(survey.arcs(hunt.log, [], []), voice).fixes
     fixes += found.size
@@ -87,12 +87,8 @@ test "six even pings fix nine in ten of the corners that three of them hear, and
   expect audible > 100 and missed <= audible / 10 and invented <= fixes / 7
 }
 
-const seven_pings: List<Position> = [7, 21, 36, 50, 64, 79, 93]
-
 fn roofs(number: LakeNumber, positions: [Position]) -> Sketch {
-  var hunt = Search(Lake(number))
-  for position in positions { _ = hunt.ping(position) }
-  of(survey.arcs(hunt.log, [], []), :stone)
+  of(survey.arcs(pinged(number, positions).log, [], []), :stone)
 }
 
 // The point that's sketched at a place in meters, to the nearest tenth.

@@ -1,9 +1,8 @@
-import ./lake { Lake, LakeNumber }
-import ./search { Search }
+import ./lake { LakeNumber }
+import ./samples { pinged, seven_pings }
 
 test "the arcs of every ping that hears the bell agree on it, until they're discounted" {
-  var hunt = Search(Lake(1))
-  for position in [50, 62, 56] { _ = hunt.ping(position) }
+  hunt = pinged(1, [50, 62, 56])
   agreeing = ringing_through(arcs(hunt.log, [], []), hunt.lake.crown)
   expect agreeing.map(arc => (Int(arc.center), arc.blip.range))
     == [(50, 3171), (62, 3171), (56, 3114)]
@@ -16,15 +15,13 @@ test "the arcs of every ping that hears the bell agree on it, until they're disc
   expect ping_count([agreeing[0], agreeing[0]]) == 1
 }
 
-fn lake_40() -> Search {
-  var hunt = Search(Lake(40))
-  for position in [7, 21, 36, 50, 64, 79, 93] { expect hunt.ping(position) }
-  hunt
-}
-
 // How many of lake 40's gold arcs are charted with these marks, and how many arcs are set aside.
 fn gold_with(places: [(Int, Int)]) -> (Int, Int) {
-  found = arcs(lake_40().log, [], places.map(((position, depth)) => Mark { position, depth }))
+  found = arcs(pinged(40, seven_pings).log, [], places.map(((position, depth)) => Mark {
+    position,
+    depth,
+  }))
+
   (
     found.count(arc => arc.blip.voice == :metal and not arc.is_set_aside),
     found.count(arc => arc.is_set_aside),
@@ -36,8 +33,7 @@ expect gold_with([(70, 1550), (26, 1890), (89, 2120), (39, 2410)]) == (26, 24)
 expect gold_with([(39, 2410), (54, 3900)]) == (40, 10)
 
 test "a mark sets aside an arc from 40 cm away, and no further" {
-  var hunt = Search(Lake(1))
-  expect hunt.ping(86)
+  hunt = pinged(1, [86])
 
   // The vane's arc passes 15.2 m under the boat, and the stone eaves' 22.3 m.
   for (depth, set_aside) in [(1479, 0), (1480, 1), (1560, 1), (1561, 0), (2230, 0)] {
@@ -47,7 +43,8 @@ test "a mark sets aside an arc from 40 cm away, and no further" {
 }
 
 test "a ping with both a charted arc and a set-aside one counts as charted" {
-  [first, second, ..] = arcs(lake_40().log, [], []) else panic("the first ping has many echoes")
+  [first, second, ..] =
+    arcs(pinged(40, seven_pings).log, [], []) else panic("the first ping has many echoes")
   aside = Arc { ..second, is_set_aside: true }
   expect agreement([first, aside]) == Agreement { charted: 1, set_aside: 0 }
   expect agreement([aside, aside]) == Agreement { charted: 0, set_aside: 1 }
@@ -71,9 +68,7 @@ fn is_drawn_at(blip: Blip, range: Int, level: Int) -> Bool {
 }
 
 test "pointing inside any blip picks one that's drawn there" (number: LakeNumber, from: Position) {
-  var hunt = Search(Lake(number))
-  expect hunt.ping(from)
-  ping = hunt.log[0]
+  ping = pinged(number, [from]).log[0]
   for echo in ping.echoes {
     for (offset, height) in flank(echo.blip).filter(((_, height)) => height >= 8.0) {
       for side in [-1, 1] {
