@@ -1,8 +1,5 @@
 import test_tabs { css }
-import ./playing {
-  Screen, advice, aim, hook_from, mark_at, open_game, open_lake_40, ping_from, resume_game,
-  vanes_of_lake_40,
-}
+import ./playing { advice, open_game, ping_from, resume_game }
 
 with test_tabs
 
@@ -22,18 +19,6 @@ test "the tale gives way to the first ping, and the advice follows the search" {
   expect advice(tab)[0] == "Follow the gold"
 }
 
-test "the page fits a phone, where a touch that's interrupted lets go of the boat" {
-  tab = open_game(touch_screen: Screen { width: 360, height: 740 })
-  width = tab.bounding_box(css(".chart")).width
-  tab.finger_down(css(".chart"), 0.2 * width, 10.0)
-  tab.finger_move(css(".chart"), 0.6 * width, 10.0)
-  tab.cancel_touch()
-  tab.point_at(css(".chart"), 0.9 * width, 10.0)
-  tab.tap("Ping")
-  expect tab.is_visible("Ping 1, from 60 m")
-  expect not tab.overflows_horizontally(css("html"))
-}
-
 test "the advice and the help teach marking, and don't count on sketched mud" {
   tab = resume_game(
     each(
@@ -51,43 +36,6 @@ test "the help warns that the sketch isn't sure of a roof" {
   tab = open_game()
   tab.click("How to play")
   expect tab.has_text(css(".help"), "It can miss a roof, or lose one.")
-}
-
-test "the marks, their buttons and their readings fit a phone and the side of a wide screen" {
-  set_time_limit(120s)
-  tab = open_lake_40()
-  mark_at(tab, vanes_of_lake_40)
-  aim(tab, (54, 3900))
-  for is_over in [false, true] {
-    if is_over { hook_from(tab, 62) }
-    for width in [390, 1280] {
-      tab.resize(width, 800)
-      for part in ["html", "#agreeing", ".panel:has(#agreeing)", ".mark-list"] {
-        expect not tab.overflows_horizontally(css(part))
-      }
-
-      for part in [css(".mark-list table"), css("button", text: "Study gold here")] {
-        (box, panel) = (tab.bounding_box(part), tab.bounding_box(css(".mark-list")))
-        expect box.x + box.width <= panel.x + panel.width
-      }
-    }
-  }
-}
-
-test "the longest reading fits on one line" {
-  set_time_limit(120s)
-  pings = List.filled_by(16, i => "{99 - 2 * i}").join(", ")
-  tab = resume_game("\{\"pings\": [{pings}]}")
-  aim(tab, (86, 1520))
-  for width in [390, 1280] {
-    tab.resize(width, 800)
-    height = tab.bounding_box(css("#agreeing")).height
-    tab.click("Mark vane")
-    expect tab.texts(css("#agreeing")) == ["0 pings, 16 set aside"]
-    expect tab.bounding_box(css("#agreeing")).height.is_near(height, 2.0)
-    expect not tab.overflows_horizontally(css("#agreeing"))
-    tab.click("Remove mark")
-  }
 }
 
 test "random clicks and keys don't break the page" {

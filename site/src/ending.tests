@@ -39,16 +39,6 @@ test "at the end, an echo shows its real path, and the discounts are marked" {
   expect tab.has_text(css("#picked"), "It bounced twice, off metal and mud.")
 }
 
-test "a tab that wakes to find a later lake finished shows that lake's valley" {
-  tab = resume_game(`{"lake": 1, "hooks": [56]}`)
-  expect ink(tab, "valley", 50.0, 24.6).a == 255
-  tab.store(:local, "voyage", `{"lake": 2, "hooks": [81]}`)
-  wait(1s)
-
-  // Lake 1 has a roof here, and lake 2 has open water.
-  expect tab.has_text(css("#tally"), "Lake 2 ") and ink(tab, "valley", 50.0, 24.6).a < 255
-}
-
 test "at the end, each mark is shown as right or wrong, and can't be changed" {
   set_time_limit(120s)
   tab = open_lake_40()

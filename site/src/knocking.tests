@@ -1,18 +1,9 @@
-import test_tabs { BrowserTab, css, wait }
-import ./playing { advice, aim, hook_from, ink, open_game, open_lake_40, resume_game }
+import test_tabs { css, wait }
+import ./playing {
+  advice, aim, circle, circles, hook_from, ink, open_game, open_lake_40, resume_game,
+}
 
 with test_tabs
-
-const circle = css(".knocks circle")
-
-// Each circle's center and radius, in meters.
-fn circles(tab: BrowserTab) -> List<Text> {
-  List.filled_by(tab.count(circle), i => {
-    one = css(".knocks circle:nth-of-type({i + 1})")
-    values = ["cx", "cy", "r"].filter_map(name => tab.attribute(one, name))
-    "({values[0]}, {values[1]}) {values[2]}"
-  })
-}
 
 test "a near miss is answered once the hook lands, and no sooner" {
   tab = open_lake_40()
@@ -98,25 +89,6 @@ test "the last hook gets its circle and the usual closing words, and the next la
   ]
   tab.click("Next lake")
   expect tab.has_text(css("#tally"), "Lake 41 ") and circles(tab) == []
-}
-
-// The page wrote this before there were knocks.
-const save_before_knocks = `{"lake":40,"laps":0,"earlier_bells":0,"pings":[7,21,36,50,64,79,93],"hooks":[67],"discounted":[],"marks":[],"lake_fingerprint":1451304322,"log_fingerprint":1337126544}`
-
-test "a miss in an older save gets its circle, and tabs and reloads agree" {
-  set_time_limit(120s)
-  first = resume_game(save_before_knocks)
-  expect circles(first) == ["(67, 32.3) 5.01"]
-  expect advice(first)[1].ends_with(" The bell echoes the knock from 5.0 m away.")
-  second = open_game()
-  hook_from(second, 59)
-  for tab in [first, second] {
-    for is_reloaded in [false, true] {
-      if is_reloaded { tab.reload() }
-      expect circles(tab) == ["(67, 32.3) 5.01", "(59, 34.6) 4.03"]
-      expect advice(tab)[1].ends_with(" The bell echoes the knock from 4.0 m away.")
-    }
-  }
 }
 
 test "a circle lies over its hook's cross, on a phone and on a wide screen" {

@@ -1,5 +1,7 @@
 import test_tabs { BrowserTab, css }
-import ./playing { Screen, open_game }
+import ./playing {
+  Screen, aim, hook_from, mark_at, open_game, open_lake_40, resume_game, vanes_of_lake_40,
+}
 
 with test_tabs
 
@@ -70,4 +72,53 @@ test "an upright phone and a wide screen have the controls under the chart" {
   expect chart.width.is_near(chart_width, 0.1)
   expect (controls.x, controls.width) == (chart.x, chart.width)
   expect controls.y.is_near(chart.y + chart.height + 11.2, 0.1)
+}
+
+test "the page fits a phone, where a touch that's interrupted lets go of the boat" {
+  tab = open_game(touch_screen: Screen { width: 360, height: 740 })
+  width = tab.bounding_box(css(".chart")).width
+  tab.finger_down(css(".chart"), 0.2 * width, 10.0)
+  tab.finger_move(css(".chart"), 0.6 * width, 10.0)
+  tab.cancel_touch()
+  tab.point_at(css(".chart"), 0.9 * width, 10.0)
+  tab.tap("Ping")
+  expect tab.is_visible("Ping 1, from 60 m")
+  expect not tab.overflows_horizontally(css("html"))
+}
+
+test "the marks, their buttons and their readings fit a phone and the side of a wide screen" {
+  set_time_limit(120s)
+  tab = open_lake_40()
+  mark_at(tab, vanes_of_lake_40)
+  aim(tab, (54, 3900))
+  for is_over in [false, true] {
+    if is_over { hook_from(tab, 62) }
+    for width in [390, 1280] {
+      tab.resize(width, 800)
+      for part in ["html", "#agreeing", ".panel:has(#agreeing)", ".mark-list"] {
+        expect not tab.overflows_horizontally(css(part))
+      }
+
+      for part in [css(".mark-list table"), css("button", text: "Study gold here")] {
+        (box, panel) = (tab.bounding_box(part), tab.bounding_box(css(".mark-list")))
+        expect box.x + box.width <= panel.x + panel.width
+      }
+    }
+  }
+}
+
+test "the longest reading fits on one line" {
+  set_time_limit(120s)
+  pings = List.filled_by(16, i => "{99 - 2 * i}").join(", ")
+  tab = resume_game("\{\"pings\": [{pings}]}")
+  aim(tab, (86, 1520))
+  for width in [390, 1280] {
+    tab.resize(width, 800)
+    height = tab.bounding_box(css("#agreeing")).height
+    tab.click("Mark vane")
+    expect tab.texts(css("#agreeing")) == ["0 pings, 16 set aside"]
+    expect tab.bounding_box(css("#agreeing")).height.is_near(height, 2.0)
+    expect not tab.overflows_horizontally(css("#agreeing"))
+    tab.click("Remove mark")
+  }
 }

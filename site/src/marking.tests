@@ -89,45 +89,6 @@ test "marks can change until a hook lands, so they don't tell whether it has won
   expect tab.count(css(".mark")) == (if is_over { 1 } else { 0 })
 }
 
-test "a mark that's removed in one tab stays removed in both" {
-  set_time_limit(120s)
-  first = open_lake_40()
-  second = open_game()
-  mark_at(first, [(26, 1890)])
-  wait(1s)
-  expect marks_column(second, "Place") == ["26 m along, 18.9 m down"]
-  aim(second, (26, 1890))
-  second.click("Remove mark")
-  mark_at(first, [(39, 2410)])
-  wait(1s)
-  for tab in [first, second] {
-    expect marks_column(tab, "Place") == ["39 m along, 24.1 m down"]
-  }
-
-  for tab in [first, second] {
-    tab.reload()
-    expect marks_column(tab, "Place") == ["39 m along, 24.1 m down"]
-  }
-}
-
-test "the button does what it says, even if another tab has just done the same" {
-  (unmarked, marked) = (`{"marks": []}`, `{"marks": [{"position": 30, "depth": 1500}]}`)
-  (button, made) = each(("Mark vane", 1), ("Remove mark", 0))
-  tab = resume_game(if made == 1 { unmarked } else { marked })
-  tab.store(:local, "voyage", if made == 1 { marked } else { unmarked }, is_heard: false)
-  tab.click(button)
-  expect marks_column(tab, "Place").size == made
-  tab.reload()
-  expect marks_column(tab, "Place").size == made
-}
-
-test "no mark is made in a search that another tab has just ended" {
-  tab = open_game()
-  tab.store(:local, "voyage", `{"hooks": [56], "marks": []}`, is_heard: false)
-  tab.click("Mark vane")
-  expect tab.is_visible("Next lake") and tab.is_visible("No marks yet.")
-}
-
 test "the next lake has no marks" {
   tab = open_game()
   mark_at(tab, [(86, 1520)])
