@@ -39,8 +39,7 @@ def the_chart_and_the_valley_come_back(browser):
     tab = browser.open({"lake": 40, "pings": SEVEN_PINGS})
     tab.emulate()
     expect_chart_to_survive_reset(browser, tab)
-    tab.hook_from(62)
-    tab.wait_until("document.querySelector('#valley') !== null")
+    tab.end_with_hook_from(62)
     expect_chart_to_survive_reset(browser, tab)
 
 
@@ -50,8 +49,7 @@ def every_canvas_comes_back_as_it_was_last_painted(browser):
     tab.emulate()
     for label in ["Study ping 3", "Later echo", "Discount", "Mark vane"]:
         tab.click(label)
-    tab.hook_from(59)
-    tab.wait_until("document.querySelector('#valley') !== null")
+    tab.end_with_hook_from(59)
     expect_chart_to_survive_reset(browser, tab)
     tab.click("Next lake")
     expect_chart_to_survive_reset(browser, tab)

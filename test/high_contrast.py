@@ -43,8 +43,7 @@ def the_picked_blip_and_the_marks_stand_out(browser, theme):
     for position in [70, 10]:
         mark_color(tab, f'.mark[style*="left: {position}%"]')
 
-    tab.hook_from(62)
-    tab.wait_until("document.querySelector('#valley') !== null")
+    tab.end_with_hook_from(62)
     right = mark_color(tab, '.mark.right[style*="left: 70%"]')
     wrong = mark_color(tab, '.mark.wrong[style*="left: 10%"]')
     assert math.dist(right, wrong) > 100, "right and wrong look alike"
@@ -82,8 +81,7 @@ def every_shape_shows_and_any_blip_can_be_seen_to_be_picked(browser, theme):
 
     # There's a blip of each voice, one that's set aside, and one that's discounted.
     assert len(kinds) == 5
-    tab.hook_from(65)
-    tab.wait_until("document.querySelector('#valley') !== null")
+    tab.end_with_hook_from(65)
     expect_every_shape_to_show(tab)
     tab.close()
 

@@ -64,8 +64,7 @@ def is_bronze(color):
 
 def three_circles_leave_the_bell_plain(browser, size):
     tab = browser.open({"lake": 40, "hooks": [53, 65]}, size)
-    tab.hook_from(59)
-    tab.wait_until("document.querySelector('#valley') !== null")
+    tab.end_with_hook_from(59)
     assert len(expect_plain_ending(tab, (62, 31.9)).circles) == 3
     tab.close()
 

@@ -149,3 +149,8 @@ class Tab:
     def hook_from(self, position):
         self.slide("Boat", position)
         self.click("Lower hook")
+
+    def end_with_hook_from(self, position):
+        """Lowers a hook that wins or is the last, and waits for the valley to be shown."""
+        self.hook_from(position)
+        self.wait_until("document.querySelector('#valley') !== null")
