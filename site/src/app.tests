@@ -1,5 +1,5 @@
-import test_tabs { css }
-import ./playing { advice, open_game, ping_from, resume_game }
+import test_tabs { css, wait }
+import ./playing { advice, aim, open_game, ping_from, resume_game }
 
 with test_tabs
 
@@ -41,4 +41,17 @@ test "the help warns that the sketch isn't sure of a roof" {
 test "random clicks and keys don't break the page" {
   set_time_limit(120s)
   open_game().run_random_steps(40)
+}
+
+test "the first search in README.md works just as it's shown" {
+  set_time_limit(120s)
+  tab = open_game()
+  ping_from(tab, [50, 62])
+  expect advice(tab)[0] == "Two arcs may cross by chance"
+  ping_from(tab, [70])
+  aim(tab, (56, 3110))
+  expect tab.texts(css("#agreeing")) == ["3 pings"] and tab.texts(css("#pings-left")) == ["13"]
+  tab.click("Lower hook")
+  wait(2500ms)
+  expect advice(tab)[1] == "You found it 56 m along and 31.1 m down, with 3 pings and 1 hook."
 }

@@ -1,5 +1,5 @@
-import test_tabs { css, wait }
-import ./playing { aim, ink, open_game, ping_from, point_to, resume_game }
+import test_tabs { TestColor, css, wait }
+import ./playing { aim, click_at, ink, open_game, open_lake_40, ping_from, point_to, resume_game }
 
 with test_tabs
 
@@ -61,9 +61,7 @@ test "the sight counts the pings that ring where it's put, and lights their arcs
   expect ink(tab, "moving", 44.0, 31.14).a == 0
 
   // A house hides the bell from the first ping.
-  point_to(tab, 56.0, 31.1)
-  tab.pointer_down()
-  tab.pointer_up()
+  click_at(tab, 56.0, 31.1)
   wait(1s)
   expect tab.texts(css("output")) == ["56 m along", "31.1 m down"]
   expect tab.texts(css("#agreeing")) == ["3 pings"]
@@ -106,4 +104,14 @@ test "the rulers' labels are where they say" {
   down = tab.bounding_box(css(".down", text: "30 m"))
   expect (across.x + across.width / 2.0).is_near(chart.x + 0.7 * chart.width, 1.0)
   expect (down.y + down.height).is_near(chart.y + chart.height * 39.0 / 52.0, 3.0)
+}
+
+test "the studied ping's buoy is white, and the others are orange" {
+  set_time_limit(120s)
+  white = TestColor { r: 255, g: 255, b: 255, a: 255 }
+  orange = TestColor { r: 238, g: 133, b: 98, a: 255 }
+  tab = open_lake_40()
+  expect [7.0, 36.0, 93.0].map(x => ink(tab, "arcs", x, -0.2)) == [orange, orange, white]
+  tab.click("Study ping 3")
+  expect [7.0, 36.0, 93.0].map(x => ink(tab, "arcs", x, -0.2)) == [orange, white, orange]
 }

@@ -1,6 +1,7 @@
-import test_tabs { css, wait }
+import test_tabs { TestColor, css, wait }
 import ./playing {
-  hook_from, ink, mark_at, marks_column, open_game, open_lake_40, pick_ring, ping_from, resume_game,
+  circles, hook_from, ink, mark_at, marks_column, open_game, open_lake_40, pick_ring, ping_from,
+  resume_game,
 }
 
 with test_tabs
@@ -73,4 +74,29 @@ test "the end speaks of marks only if there are some, and of the bell only if th
   expect tab.is_visible("You marked 0 of 1 weathervane.") == is_marked
   expect tab.has_text(css("aside"), "You marked") == is_marked
   expect not tab.has_text(css("aside"), "Your marks set aside")
+}
+
+test "a miss has a line and a cross in the color of what it struck, and a catch has neither" {
+  set_time_limit(120s)
+  gold = TestColor { r: 255, g: 205, b: 95, a: 255 }
+  blue = TestColor { r: 150, g: 180, b: 255, a: 255 }
+  tab = resume_game(`{"lake": 40}`)
+  for position in [26, 53] { hook_from(tab, position) }
+  for is_over in [false, true] {
+    if is_over { hook_from(tab, 62) }
+    expect ink(tab, "arcs", 26.0, 18.7) == gold and ink(tab, "arcs", 53.0, 32.8) == blue
+    for x in [26.0, 53.0] { expect 0 < ink(tab, "arcs", x, 1.0).a < 128 }
+    expect circles(tab) == ["(53, 32.8) 9.04"]
+  }
+
+  expect ink(tab, "arcs", 62.0, 31.9).a == 0 and ink(tab, "arcs", 62.0, 1.0).a == 0
+  expect tab.count(css(".cross")) == 2
+  chart = tab.bounding_box(css(".chart"))
+  scale = chart.width / 100.0
+  for (voice, x, depth) in [("metal", 26.0, 18.7), ("stone", 53.0, 32.8)] {
+    cross = tab.bounding_box(css(".cross.voice-{voice}"))
+    expect (cross.x + cross.width / 2.0).is_near(chart.x + x * scale, 0.5)
+    expect (cross.y + cross.height / 2.0).is_near(chart.y + (9.0 + depth) * scale, 0.5)
+    expect cross.width.is_near(1.4 * scale, 0.5) and cross.height.is_near(1.4 * scale, 0.5)
+  }
 }

@@ -1,5 +1,5 @@
 import test_tabs { css, wait }
-import ./playing { advice, hook_from, ink, open_game, ping_from, point_to }
+import ./playing { advice, click_at, hook_from, ink, open_game, ping_from }
 
 with test_tabs
 
@@ -36,9 +36,7 @@ test "the boat stays put, and the answer waits, while the hook is going down" {
   tab = open_game()
   tab.type("Boat", "40")
   tab.double_click("Lower hook")
-  point_to(tab, 56.0, 31.0)
-  tab.pointer_down()
-  tab.pointer_up()
+  click_at(tab, 56.0, 31.0)
   expect advice(tab)[0] == "The line pays out" and tab.is_disabled("Ping")
   wait(5s)
   expect advice(tab)[0] == "Only mud" and tab.texts(css("#hooks-left")) == ["2"]
@@ -65,4 +63,21 @@ test "nothing gives away a winning hook before it lands, and pressing again does
   tab.press("h")
   expect tab.has_text(css("#tally"), " 1 bell") and tab.count(css("#valley")) == 1
   expect tab.is_visible("Next lake")
+}
+
+test "reduced motion skips the rowing and the hauling, but not the wait for the hook" {
+  set_time_limit(120s)
+  is_reduced = each(true, false)
+  tab = open_game()
+  tab.set_reduced_motion(is_reduced)
+  tab.type("Boat", "56")
+  wait(300ms)
+  expect (ink(tab, "moving", 58.3, -0.5).a == 255) == is_reduced
+  tab.click("Lower hook")
+  wait(1900ms)
+  expect advice(tab)[0] == "The line pays out"
+  wait(500ms)
+  expect advice(tab)[0] == "The bell is raised"
+  expect (ink(tab, "moving", 56.3, 4.0).a == 255) == is_reduced
+  expect (ink(tab, "moving", 56.3, 32.0).a == 255) != is_reduced
 }

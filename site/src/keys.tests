@@ -1,5 +1,5 @@
 import test_tabs { css, role, wait }
-import ./playing { advice, open_game }
+import ./playing { advice, click_at, ink, open_game, ping_from }
 
 with test_tabs
 
@@ -45,5 +45,49 @@ test "holding D counts as one press" {
     }
 
     tab.key_up("d")
+  }
+}
+
+test "keys and clicks keep the boat and the sight within their limits, and ? opens the help" {
+  set_time_limit(120s)
+  tab = open_game()
+  for key in ["left", "up"] {
+    for _ in 0..35 { tab.press(key) }
+  }
+
+  expect tab.texts(css("output")) == ["1 m along", "2.0 m down"]
+  for key in ["right", "down"] {
+    for _ in 0..105 { tab.press(key) }
+  }
+
+  expect tab.texts(css("output")) == ["99 m along", "42.0 m down"]
+  click_at(tab, 40.0, -4.0)
+  expect tab.texts(css("output")) == ["40 m along", "42.0 m down"]
+  click_at(tab, 20.0, 1.5)
+  expect tab.texts(css("output")) == ["20 m along", "2.0 m down"]
+  tab.press("?")
+  expect tab.is_visible(role(:dialog))
+}
+
+test "D takes a point out of the sketch with its echo, and puts it back" {
+  set_time_limit(120s)
+  tab = open_game()
+  ping_from(tab, [40, 60, 48])
+  expect ink(tab, "arcs", 50.0, 24.2).r == 242
+  tab.press(".")
+  expect tab.texts(css("#picked")) == ["Stone, after 32.4 ms, so 24.3 m away."]
+  tab.press("d")
+  expect ink(tab, "arcs", 50.0, 24.2).r < 200
+  tab.press("d")
+  expect ink(tab, "arcs", 50.0, 24.2).r == 242
+}
+
+test "the comma and the full stop go round at the ends of the trace" {
+  (first, last) = ("Stone, after 26.9 ms, so 20.2 m away.", "Stone, after 79.5 ms, so 59.6 m away.")
+  tab = open_game()
+  ping_from(tab, [30])
+  for (key, echo) in [(",", last), (".", first), (",", last)] {
+    tab.press(key)
+    expect tab.texts(css("#picked")) == [echo]
   }
 }

@@ -56,6 +56,12 @@ pub fn point_to(tab: BrowserTab, x: F64, depth: F64) {
   tab.point_at(css(".chart"), left, top)
 }
 
+pub fn click_at(tab: BrowserTab, x: F64, depth: F64) {
+  point_to(tab, x, depth)
+  tab.pointer_down()
+  tab.pointer_up()
+}
+
 // The color of one of the chart's layers, at a place that's given in meters.
 pub fn ink(tab: BrowserTab, layer: Str, x: F64, depth: F64) -> TestColor {
   (left, top) = pixel(tab, x, depth)

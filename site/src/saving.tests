@@ -1,5 +1,7 @@
 import test_tabs { css, wait }
-import ./playing { advice, hook_from, ink, log_column, open_game, ping_from, resume_game }
+import ./playing {
+  advice, aim, hook_from, ink, log_column, open_game, open_lake_40, ping_from, resume_game,
+}
 
 with test_tabs
 
@@ -73,4 +75,29 @@ test "the search goes on when nothing more can be saved" {
   for key in [".", "d", "m", ".", "d", "right", "p"] { tab.press(key) }
   expect log_column(tab, "From") == ["62 m", "63 m"] and tab.count(css(".mark")) == 1
   expect log_column(tab, "Discounted") == ["2", "0"]
+}
+
+test "hidden arcs still count, and they and the sight stay for the next lake but not a reload" {
+  set_time_limit(120s)
+  tab = open_lake_40()
+  tab.click("Show metal arcs")
+  aim(tab, (62, 3190))
+  expect tab.texts(css("#agreeing")) == ["4 pings"]
+  hook_from(tab, 62)
+  tab.click("Next lake")
+  expect tab.has_text(css("#tally"), "Lake 41 ") and not tab.is_checked("Show metal arcs")
+  expect tab.texts(css("output")) == ["62 m along", "31.9 m down"]
+  tab.reload()
+  expect tab.is_checked("Show metal arcs")
+  expect tab.texts(css("output")) == ["30 m along", "15.0 m down"]
+}
+
+test "the page says when storage is full, and a reload loses the move" {
+  tab = open_game()
+  tab.set_storage_full(true)
+  ping_from(tab, [50])
+  expect tab.is_visible("Your changes couldn't be saved on this device.")
+  expect tab.texts(css("#pings-left")) == ["15"]
+  tab.reload()
+  expect tab.texts(css("#pings-left")) == ["16"]
 }

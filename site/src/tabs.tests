@@ -206,3 +206,15 @@ test "a miss in an older save gets its circle, and tabs and reloads agree" {
     }
   }
 }
+
+// This is one of the limits in README.md.
+test "a hook that's still sinking when this tab goes on isn't spent in the next lake" {
+  tab = resume_game(`{"lake": 40}`)
+  tab.type("Boat", "47")
+  tab.click("Lower hook")
+  tab.store(:local, "voyage", `{"lake": 40, "hooks": [62]}`)
+  tab.click("Next lake")
+  expect tab.has_text(css("#tally"), "Lake 41 ") and advice(tab)[0] == "The line pays out"
+  wait(3s)
+  expect advice(tab)[0] == "Send a ping" and tab.texts(css("#hooks-left")) == ["3"]
+}
