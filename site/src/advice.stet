@@ -1,7 +1,8 @@
 // What the page tells the player at each stage of a search.
 import ./geometry { meter }
+import ./hook { Cast }
 import ./lake
-import ./search { Cast, Search }
+import ./search { Search }
 import ./verdicts
 import ./wording
 

@@ -1,8 +1,8 @@
 // The controls under the chart.
 import icons { Icon }
-import ./boat
 import ./game
 import ./keys
+import ./sight { deepest_sight, shallowest_sight }
 import ./wording
 
 pub view Controls() {
@@ -29,8 +29,8 @@ pub view Controls() {
         type="range"
         aria-label="Sight"
         aria-valuetext={wording.length(game.sight_depth)}
-        min={boat.shallowest_sight}
-        max={boat.deepest_sight}
+        min={shallowest_sight}
+        max={deepest_sight}
         step="10"
         value={Int(game.sight_depth)}
         on.keydown={keys.keep_arrows(event)}

@@ -1,11 +1,12 @@
 // The state of the page, and everything that the player can do to it.
 import storage
-import ./boat { Position, SightDepth, deepest_sight, shallowest_sight }
+import ./boat { Position }
 import ./expedition { Expedition }
 import ./geometry { meter }
 import ./marks { Mark }
 import ./search { EchoId }
 import ./scene { Material }
+import ./sight { SightDepth, deepest_sight, shallowest_sight }
 import ./sketch
 import ./sounds
 import ./survey

@@ -1,10 +1,11 @@
 // A lake is a drowned village with a bell that can fairly be found.
 import fnv
 import random
-import ./boat { Position, afloat, bottom, can_hook, has_way_to, sounding }
+import ./boat { Position, afloat }
 import ./buildings { bell_height }
 import ./echoes { Echo, listen }
 import ./geometry { Point, meter }
+import ./hook { bottom, can_hook, has_way_to, sounding }
 import ./scene { Scene, Spot }
 import ./village
 

@@ -1,7 +1,8 @@
 // Where the player believes that the weathervanes are. Nothing here can see the valley.
 import json { Json }
-import ./boat { Position, SightDepth }
+import ./boat { Position }
 import ./geometry { Point, meter }
+import ./sight { SightDepth }
 
 pub data Mark { position: Position, depth: SightDepth }
 pub Mark is Json

@@ -1,8 +1,8 @@
 // The hook, the marks that it leaves, and the bell.
 import browser
 import math { pi, tau }
+import ./hook { Cast }
 import ./paint { Pen, fill_disc, halo, in_meters, stroke_line }
-import ./search { Cast }
 import ./voices { tint }
 
 pub fn draw_hook(pen: Pen, x: F64, depth: F64) {

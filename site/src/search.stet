@@ -1,11 +1,10 @@
 // One search of one lake: its log of pings, its hooks, and the player's discounts and marks.
 import json { Json }
-import ./boat { Position, afloat, bottom, can_hook, has_way_to, knock_echo, sounding }
+import ./boat { Position, afloat }
 import ./echoes { Echo, is_honest, is_real, listen }
-import ./geometry { Coordinate, FinePoint, Point }
+import ./hook { Cast, can_hook, has_way_to }
 import ./lake { Lake, LakeNumber, vane_count }
 import ./marks { Mark, nearest }
-import ./scene { Material }
 
 pub const hook_allowance = 3
 
@@ -17,26 +16,6 @@ table ping_allowance(number: LakeNumber) -> Int {
 }
 
 pub data Ping { position: Position, echoes: List<Echo> }
-
-// A hook that has been lowered, the depth at which it stopped, and what stopped it.
-pub data Cast {
-  position: Position,
-  depth: Coordinate,
-  struck: Material,
-  has_bell: Bool,
-  // How far away the bell is, if it echoed the hook's knock.
-  echo_range: Int? = none,
-}
-
-spec fn Cast.squared_distance(self, point: Point) -> Int {
-  (x, y) = (point.x - 100 * @position, point.y - @depth)
-  x * x + y * y
-}
-
-spec fn Cast.has_open_water_to(self, lake: Lake) -> Bool {
-  stop = FinePoint { x: @position * 100_000, y: @depth * 1000 }
-  lake.scene.is_open_water(stop, FinePoint { x: lake.crown.x * 1000, y: lake.crown.y * 1000 })
-}
 
 // An index into the log, and one into that ping's echoes.
 pub data EchoId { ping: Int, echo: Int }
@@ -68,18 +47,9 @@ pub type Search {
   claim every cast in @casts {
     if cast.has_bell { has_way_to(@lake.scene, cast.position, @lake.crown) }
   }
-  // The bell echoes just the misses that are within 10 m, rounded down, and have open water to it.
-  claim every cast in @casts {
-    is_near = cast.squared_distance(@lake.crown) < 1001 * 1001
-    (cast.echo_range is not none)
-      == (not cast.has_bell and is_near and cast.has_open_water_to(@lake))
-  }
-  // No circle leads the player astray: each passes within a centimeter of the top of the bell.
-  claim every cast in @casts {
-    if cast.echo_range is some(range) {
-      range >= 0 and range * range <= cast.squared_distance(@lake.crown) < (range + 1) * (range + 1)
-    }
-  }
+  // No knock leads the player astray, by its echo or by its silence.
+  claim every cast in @casts { cast.is_echoed_when_due(@lake.scene, @lake.crown) }
+  claim every cast in @casts { cast.has_true_range(@lake.crown) }
   claim @log.size <= ping_allowance(@lake.number) and @casts.size <= hook_allowance
   claim every id in @discounted { 0 <= id.ping < @log.size }
   claim @marks.size <= vane_count(@lake.number)
@@ -137,18 +107,7 @@ pub fn Search.ping(edit self, position: Position) -> Bool {
 
 // What a hook would do if it were lowered here.
 pub fn Search.cast_from(self, position: Position) -> Cast {
-  if can_hook(@lake.scene, position, @lake.crown) {
-    return Cast { position, depth: @lake.crown.y, struck: :metal, has_bell: true }
-  }
-
-  depth = sounding(@lake.scene, position)
-  Cast {
-    position,
-    depth,
-    struck: bottom(@lake.scene, position),
-    has_bell: false,
-    echo_range: knock_echo(@lake.scene, position, depth, @lake.crown),
-  }
+  hook.lower(@lake.scene, position, @lake.crown)
 }
 
 // Returns false if the hook is refused.

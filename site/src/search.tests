@@ -1,6 +1,7 @@
 import ./geometry { meter }
 import ./lake { lake_count }
 import ./outlines { Edge, Shape, Vector, shapes_of }
+import ./scene { Material }
 
 fn over_the_bell(search: Search) -> Position { search.lake.crown.x / meter }
 
