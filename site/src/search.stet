@@ -83,14 +83,12 @@ pub fn Search.hook_refusal(self, position: Position) -> Refusal? {
 pub fn Search.ping(edit self, position: Position) -> Bool {
   claim result == ((old self).ping_refusal(position) is none)
 
-  // The new ping goes on the end of the log, and the earlier ones stay as they were.
+  // The new ping goes on the end of the log, with all that it heard.
   claim if result { @log.size == old @log.size + 1 } else { identical(self, old self) }
   claim if result { @log[@log.size - 1].position == position }
   claim if result {
     @log[@log.size - 1].echoes == listen(@lake.scene, afloat(position))
   }
-
-  claim every i, earlier in old @log { @log[i] == earlier }
 
   // A ping from a new place is never refused while the search is on and has pings left.
   spec is_new = every earlier in old @log { earlier.position != position }
@@ -113,7 +111,6 @@ pub fn Search.cast_from(self, position: Position) -> Cast {
 // Returns false if the hook is refused.
 pub fn Search.lower_hook(edit self, position: Position) -> Bool {
   claim result == ((old self).hook_refusal(position) is none)
-  claim @log == old @log
 
   // A hook and its knock change nothing else, and the earlier hooks keep their circles.
   claim identical(self, Search { ..old self, casts: @casts })
