@@ -120,9 +120,9 @@ fn Trip.gives(self, echo: Echo) -> Bool {
 fn disputed(trips: [Trip], shapes: [Shape], take heard: List<Echo>) -> List<Trip> {
   var found = List<Trip>()
   for trip in trips {
-    place = heard.find_where(echo => trip.gives(echo))
-    if place is some(i) { _ = heard.remove(i) }
-    if trip.is_audible(shapes) != (place is not none) { found.push(trip) }
+    index = heard.find_where(echo => trip.gives(echo))
+    if index is some(i) { _ = heard.remove(i) }
+    if trip.is_audible(shapes) != (index is not none) { found.push(trip) }
   }
 
   expect heard == []

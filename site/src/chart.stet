@@ -3,7 +3,7 @@ import browser
 import icons { Icon }
 import ./game
 import ./motion
-import ./paint { Pen, chart_height, chart_width, fresh_pen, in_meters, place, sky_height }
+import ./paint { Pen, chart_height, chart_width, fresh_pen, in_meters, point_in_meters, sky_height }
 import ./paint_arcs
 import ./paint_hook
 import ./paint_scenery
@@ -125,7 +125,7 @@ view Knocks() {
 
 // This masks the circles around the middle of the bell.
 view Clearing() {
-  (x, y) = place(game.hunt.lake.crown)
+  (x, y) = point_in_meters(game.hunt.lake.crown)
 
   <mask
     id="clearing"

@@ -46,7 +46,7 @@ test "a place can't be pinged twice" {
   expect tab.is_enabled("Ping") and not tab.is_visible(", pinged")
 }
 
-test "a ridge is marked once three pings agree on it" {
+test "a ridge is sketched once three pings agree on it" {
   tab = open_game()
   ping_from(tab, [40, 60])
   expect ink(tab, "arcs", 50.0, 24.2).r < 200

@@ -15,6 +15,11 @@ const quietest_double_bounce = 24
 // Without this, a second bounce off metal would cost nothing.
 const loudest_double_bounce = 65
 
+// A blip's blur at no distance, in centimeters of range. Distance adds at most 24 within earshot,
+// so the nearest double bounce is still wider than the furthest single one.
+const single_bounce_blur = 10
+const double_bounce_blur = 36
+
 pub type Loudness = Int where 0 <= it <= 100
 
 // All that the player is told about an echo. It has no direction.
@@ -28,8 +33,13 @@ pub data Blip {
   blur: Int,
 }
 
-// How tall a blip is drawn. Each voice has its own scale, so that mud is as easy to read as metal.
-pub fn Blip.height(self) -> Int { 115 * @loudness / percent_returned(@voice) }
+// The height of a single bounce that hasn't faded at all. It's more than a lane's, since every echo
+// fades on its way: one from 13.5 m just fills its lane, and most come from further off.
+const unfaded_height = 115
+
+// How tall a blip is drawn, in percent of its lane on the trace. Each voice has its own scale, so
+// that mud is as easy to read as metal.
+pub fn Blip.height(self) -> Int { unfaded_height * @loudness / percent_returned(@voice) }
 
 pub data Echo { route: Route, blip: Blip }
 
@@ -141,14 +151,18 @@ fn blip_of(route: Route, boat: FinePoint) -> Blip {
   claim if result.range <= 6000 { is_honest(Echo { route, blip: result }) }
 
   match route {
-    :once(spot) =>
-      faded(distance(boat, spot.point), spot.material, percent_returned(spot.material), 10)
+    :once(spot) => faded(
+      distance(boat, spot.point),
+      spot.material,
+      percent_returned(spot.material),
+      single_bounce_blur,
+    )
     :twice(first, second) => {
       (a, b) = (first.point, second.point)
       range = (distance(boat, a) + distance(a, b) + distance(b, boat)) / 2
       (one, other) = (percent_returned(first.material), percent_returned(second.material))
       voice = if one >= other { first.material } else { second.material }
-      faded(range, voice, min(one * other / 100, loudest_double_bounce), 36)
+      faded(range, voice, min(one * other / 100, loudest_double_bounce), double_bounce_blur)
     }
   }
 }

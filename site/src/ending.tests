@@ -18,7 +18,7 @@ test "the valley is drawn only once the search is over" {
   expect ink(tab, "valley", 50.0, 23.8).a < 255
 }
 
-test "at the end, an echo shows its real path, and the discounts are marked" {
+test "at the end, an echo shows its real path, and the discounts are judged" {
   tab = open_game()
   ping_from(tab, [50])
 

@@ -13,7 +13,7 @@ Entry is fields.Fields
 fn entries(listed: [Mark], arcs: [Arc]) -> List<Entry> {
   List.filled_by(listed.size, index => Entry {
     index,
-    place: wording.place(listed[index]),
+    place: wording.whereabouts(listed[index]),
     set_aside: survey.ringing_through(arcs, listed[index].point()).size.with_noun("arc"),
   })
 }

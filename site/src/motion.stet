@@ -2,7 +2,7 @@
 import browser
 import ./echoes { longest_range }
 import ./game
-import ./paint { Pen, fresh_pen, in_meters, place }
+import ./paint { Pen, fresh_pen, in_meters, point_in_meters }
 import ./paint_arcs
 import ./paint_boat { Rowboat }
 import ./paint_hook
@@ -72,13 +72,13 @@ fn draw_tackle(pen: Pen, rowboat: Rowboat) {
     :searching =>
       paint_sight.draw(pen, F64(game.position), in_meters(game.sight_depth), game.arcs_in_sight)
     :raised => {
-      (rest, hauled) = (place(game.hunt.lake.crown), hook_progress(hauling_time))
+      (rest, hauled) = (point_in_meters(game.hunt.lake.crown), hook_progress(hauling_time))
       (x, y) = (ease(rest.0, rowboat.x, hauled), ease(rest.1, hanging_depth, hauled))
       paint_hook.draw_bell(pen, x, y, 0.25 * hauled * (rowboat.swell * 2.4).sin())
       paint_hook.draw_hook(pen, x, y + 0.2)
     }
     :lost => {
-      (x, y) = place(game.hunt.lake.crown)
+      (x, y) = point_in_meters(game.hunt.lake.crown)
 
       // On a phone, its true size is too few pixels to show a shape.
       size = (640.0 / F64(pen.canvas.client_width)).clamp(1.0, 1.6)

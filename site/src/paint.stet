@@ -12,9 +12,9 @@ pub type Pen = CanvasRenderingContext2D
 
 pub fn in_meters(length: Int) -> F64 { F64(length) / F64(meter) }
 
-pub fn place(point: Point) -> (F64, F64) { (in_meters(point.x), in_meters(point.y)) }
+pub fn point_in_meters(point: Point) -> (F64, F64) { (in_meters(point.x), in_meters(point.y)) }
 
-pub fn fine_place(point: FinePoint) -> (F64, F64) {
+pub fn fine_point_in_meters(point: FinePoint) -> (F64, F64) {
   (in_meters(point.x) / F64(fineness), in_meters(point.y) / F64(fineness))
 }
 

@@ -3,7 +3,7 @@ import browser
 import math { pi }
 import ./boat { Position, afloat }
 import ./echoes { longest_range }
-import ./paint { Pen, fill_shape, fine_place, halo, in_meters, stroke_line }
+import ./paint { Pen, fill_shape, fine_point_in_meters, halo, in_meters, stroke_line }
 import ./routes { Route }
 import ./search { Ping }
 import ./survey { Arc }
@@ -48,7 +48,7 @@ pub fn draw_picked(pen: Pen, center: Int, range: Int) {
 
 // The path that an echo really took, from the boat and back.
 pub fn draw_route(pen: Pen, position: Position, route: Route) {
-  (start, bounces) = (fine_place(afloat(position)), route.bounces().map(fine_place))
+  (start, bounces) = (fine_point_in_meters(afloat(position)), route.bounces().map(fine_point_in_meters))
   stroke_line(pen, "#fff3cf", 0.22, [start] + bounces + [start])
   for (x, y) in bounces { halo(pen, x, y, 1.8, "255 255 255", 1.0) }
 }
@@ -67,7 +67,7 @@ pub fn draw_wave(pen: Pen, x: F64, radius: F64, arcs: [Arc]) {
   stroke_half_circle(pen, x, radius, "rgb(230 250 255 / {strength})", 0.2)
 }
 
-// A small buoy marks where each ping was sent from.
+// A small buoy shows where each ping was sent from.
 pub fn draw_buoys(pen: Pen, log: [Ping], studied: Int) {
   for i, ping in log {
     x = F64(ping.position)

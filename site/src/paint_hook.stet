@@ -1,4 +1,4 @@
-// The hook, the marks that it leaves, and the bell.
+// The hook, the crosses that its misses leave, and the bell.
 import browser
 import math { pi, tau }
 import ./hook { Cast }

@@ -7,17 +7,17 @@ import ./voices { tint }
 
 const shading_depth = 6.0
 
-fn place(fix: Fix) -> (F64, F64) { (fix.x / F64(meter), fix.y / F64(meter)) }
+fn fix_in_meters(fix: Fix) -> (F64, F64) { (fix.x / F64(meter), fix.y / F64(meter)) }
 
 pub fn draw(pen: Pen, drawing: Sketch) {
   rgb = tint(drawing.voice)
   for (from, to) in drawing.strokes {
-    shade_under(pen, place(from), place(to), rgb)
-    stroke_line(pen, "rgb({rgb} / 0.9)", 0.2, [place(from), place(to)])
+    shade_under(pen, fix_in_meters(from), fix_in_meters(to), rgb)
+    stroke_line(pen, "rgb({rgb} / 0.9)", 0.2, [fix_in_meters(from), fix_in_meters(to)])
   }
 
   for fix in drawing.fixes {
-    (x, y) = place(fix)
+    (x, y) = fix_in_meters(fix)
     halo(pen, x, y, 1.6, rgb, 0.7)
     pen.fill_style = "#f2fbff"
     fill_disc(pen, x, y, 0.24)

@@ -3,9 +3,7 @@
 import browser
 import random { Rng }
 import ./geometry { Point }
-import ./paint {
-  Pen, chart_width, fill_disc, fill_shape, place, stroke_line, use_gradient, water_depth,
-}
+import ./paint { Pen, chart_width, fill_disc, fill_shape, point_in_meters, stroke_line, use_gradient, water_depth }
 import ./scene { Scene }
 
 const shadow = "#0a1c28"
@@ -15,7 +13,7 @@ pub fn draw(pen: Pen, scene: Scene) {
   pen.fill_rect(0, 0, chart_width, water_depth)
 
   ground =
-    scene.parts.filter(part => part.kind == :ground).flat_map(part => part.outline[..2].map(place))
+    scene.parts.filter(part => part.kind == :ground).flat_map(part => part.outline[..2].map(point_in_meters))
   for part in scene.parts {
     match part.kind {
       :wall => draw_wall(pen, part.outline)
@@ -23,7 +21,7 @@ pub fn draw(pen: Pen, scene: Scene) {
       :bridge => draw_plain(pen, part.outline, "#8399a0")
       :vane => draw_plain(pen, part.outline, "#e2b659")
 
-      // This marks the bell's place once it's been hauled away.
+      // This shows where the bell lay, once it's been hauled away.
       :bell => draw_plain(pen, part.outline, "rgb(255 205 95 / 0.4)")
 
       // The ground is drawn below, in one piece.
@@ -40,11 +38,11 @@ pub fn draw(pen: Pen, scene: Scene) {
 
 fn draw_plain(pen: Pen, outline: [Point], color: Str) {
   pen.fill_style = color
-  fill_shape(pen, outline.map(place))
+  fill_shape(pen, outline.map(point_in_meters))
 }
 
 fn draw_wall(pen: Pen, outline: [Point]) {
-  ((left, top), (right, foot)) = (place(outline[0]), place(outline[2]))
+  ((left, top), (right, foot)) = (point_in_meters(outline[0]), point_in_meters(outline[2]))
   use_gradient(pen, top, foot, ["#7e9aa1", "#476672"])
   pen.fill_rect(left, top, right - left, foot - top)
   var course = top + 0.6
@@ -74,9 +72,9 @@ fn draw_opening(pen: Pen, x: F64, sill: F64, width: F64, height: F64) {
 }
 
 fn draw_roof(pen: Pen, outline: [Point]) {
-  ((left, eaves), (middle, ridge)) = (place(outline[0]), place(outline[1]))
+  ((left, eaves), (middle, ridge)) = (point_in_meters(outline[0]), point_in_meters(outline[1]))
   use_gradient(pen, ridge, eaves, ["#a56c64", "#6a4b57"])
-  fill_shape(pen, outline.map(place))
+  fill_shape(pen, outline.map(point_in_meters))
   for row in 1..=5 {
     (y, half) = (ridge + (eaves - ridge) * F64(row) / 5.0, (middle - left) * F64(row) / 5.0)
     stroke_line(pen, "rgb(20 20 35 / 0.35)", 0.08, [(middle - half, y), (middle + half, y)])

@@ -188,9 +188,9 @@ pub fn Search.catch_up(edit self, other: Search) {
   for theirs in other.log { _ = @ping(theirs.position) }
   for cast in other.casts { _ = @lower_hook(cast.position) }
 
-  var merged = @discounted.filter(id => other.place_of(@log[id.ping].position) is none)
+  var merged = @discounted.filter(id => other.log_index(@log[id.ping].position) is none)
   for id in other.discounted {
-    ping = @place_of(other.log[id.ping].position) else continue
+    ping = @log_index(other.log[id.ping].position) else continue
     merged.push(EchoId { ping, echo: id.echo })
   }
 
@@ -198,6 +198,6 @@ pub fn Search.catch_up(edit self, other: Search) {
   @copy_marks(other)
 }
 
-fn Search.place_of(self, position: Position) -> Int? {
+fn Search.log_index(self, position: Position) -> Int? {
   @log.find_where(ping => ping.position == position)
 }

@@ -13,7 +13,10 @@ pub data Sketch { voice: Material, fixes: List<Fix>, strokes: List<(Fix, Fix)> }
 // The radii, in rising order, of one ping's arcs that no fix has explained yet.
 data Fan { center: F64, radii: List<F64> }
 
+// An arc supports a point if it passes within this many centimeters. That allows half a centimeter
+// of rounding for its own range, and as much for each of the two arcs that cross there.
 const tolerance = 1.5
+
 const fewest_arcs = 3
 
 // Arcs from pings that are closer than this cross at too fine an angle to fix a point.

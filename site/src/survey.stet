@@ -65,8 +65,8 @@ spec fn is_logged(arc: Arc, log: [Ping]) -> Bool {
   ping.position == arc.center and ping.echoes.get(arc.id.echo)?.blip == arc.blip
 }
 
-spec fn is_accounted_for(id: EchoId, charted: [Arc], discounted: [EchoId]) -> Bool {
-  discounted.has(id) or any arc in charted { arc.id == id }
+spec fn is_accounted_for(id: EchoId, all_arcs: [Arc], discounted: [EchoId]) -> Bool {
+  discounted.has(id) or any arc in all_arcs { arc.id == id }
 }
 
 // Any two arcs may cross, so it takes three to mean something.
@@ -75,8 +75,8 @@ pub const convincing = 3
 // An arc counts as passing through a point if it comes within this many centimeters.
 const near_enough = 40
 
-pub fn ringing_through(charted: [Arc], point: Point) -> List<Arc> {
-  charted.filter(arc => arc.rings_at(point))
+pub fn ringing_through(candidates: [Arc], point: Point) -> List<Arc> {
+  candidates.filter(arc => arc.rings_at(point))
 }
 
 // The sight and the marks both go by this.
@@ -97,7 +97,7 @@ pub fn agreement(meeting: [Arc]) -> Agreement {
   Agreement { charted, set_aside: ping_count(meeting) - charted }
 }
 
-fn ping_count(charted: [Arc]) -> Int { Set.of(charted.map(arc => arc.id.ping)).size }
+fn ping_count(meeting: [Arc]) -> Int { Set.of(meeting.map(arc => arc.id.ping)).size }
 
 // The first of these arcs after the picked echo, or else the very first. A ping's echoes are logged
 // earliest first, so the order is by ping and then by delay.

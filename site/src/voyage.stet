@@ -66,7 +66,7 @@ pub fn Voyage.replay(self) -> Search {
   for mark in @marks else [] { _ = hunt.add_mark(mark) }
   for position in @pings { _ = hunt.ping(position) }
 
-  // A discount names an echo by its place on the trace, so on another trace it could hide the bell.
+  // A discount names an echo by its index on the trace, so on another trace it could hide the bell.
   if @log_fingerprint == fingerprint_of(hunt.log) {
     for id in @discounted { hunt.toggle_discount(id) }
   }

@@ -9,7 +9,7 @@ pub fn length(centimeters: Int) -> Text { "{(F64(centimeters) / F64(meter)).to_f
 
 expect length(3171) == "31.7 m"
 
-pub fn place(mark: Mark) -> Text { "{mark.position} m along, {length(mark.depth)} down" }
+pub fn whereabouts(mark: Mark) -> Text { "{mark.position} m along, {length(mark.depth)} down" }
 
 pub fn blip(heard: Blip) -> Text {
   delay = F64(2 * heard.range) / F64(distance_per_millisecond)
