@@ -1,11 +1,10 @@
 // The search that's on the page, and all that can happen to it.
 import ./boat { Position }
-import ./lake { lake_count }
 import ./marks { Mark }
 import ./search { EchoId, Search }
-import ./voyage { Voyage }
+import ./voyage { Past, Voyage }
 
-pub type Expedition { pub readonly hunt: Search, laps: u32, pub readonly earlier_bells: u32 }
+pub type Expedition { pub readonly hunt: Search, pub readonly past: Past }
   // The voyage never goes back to an earlier lake.
   claim every method { @stage() >= (old self).stage() }
   // Within a lake, the log only ever grows at its end.
@@ -17,12 +16,12 @@ pub type Expedition { pub readonly hunt: Search, laps: u32, pub readonly earlier
   claim every method except [sail_on, follow] { @stage() == (old self).stage() }
 
 pub fn Expedition.new(kept: Voyage) -> Expedition {
-  Expedition { hunt: kept.replay(), laps: kept.laps, earlier_bells: kept.earlier_bells }
+  Expedition { hunt: kept.replay(), past: kept.past() }
 }
 
-pub fn Expedition.stage(self) -> Int { Int(@laps) * lake_count + @hunt.lake.number }
+pub fn Expedition.stage(self) -> Int { @past.stage_of(@hunt.lake.number) }
 
-pub fn Expedition.record(self) -> Voyage { voyage.record(@hunt, @laps, @earlier_bells) }
+pub fn Expedition.record(self) -> Voyage { voyage.record(@hunt, @past) }
 
 pub fn Expedition.ping(edit self, position: Position) -> Bool { @hunt.ping(position) }
 pub fn Expedition.lower_hook(edit self, position: Position) -> Bool { @hunt.lower_hook(position) }
@@ -37,7 +36,7 @@ pub fn Expedition.sail_on(edit self) -> Bool {
   claim if result { @hunt.marks.is_empty() } else { identical(self, old self) }
 
   if @hunt.outcome() == :searching { return false }
-  _ = @follow(voyage.after(@hunt, @laps, @earlier_bells))
+  _ = @follow(voyage.after(@hunt, @past))
   true
 }
 
@@ -58,10 +57,10 @@ pub fn Expedition.follow(edit self, kept: Voyage) -> Voyage? {
 
   if kept.stage() < @stage() { return @record() }
   var theirs = kept.replay()
-  @earlier_bells = kept.earlier_bells
-  if kept.stage() > @stage() {
+  has_sailed_on = kept.stage() > @stage()
+  @past = kept.past()
+  if has_sailed_on {
     @hunt = theirs
-    @laps = kept.laps
     return none
   }
 
@@ -73,6 +72,6 @@ pub fn Expedition.follow(edit self, kept: Voyage) -> Voyage? {
   // This search may have had no room for one of their moves, while theirs has room for one of
   // these.
   theirs.catch_up(@hunt)
-  merged = voyage.record(theirs, @laps, @earlier_bells)
+  merged = voyage.record(theirs, @past)
   if merged.is_ahead_of(kept) { merged } else { none }
 }

@@ -1,3 +1,5 @@
+import ./lake { lake_count }
+
 type Tab = west | east
 type Place = Int where 1 <= it <= 9
 type Step = ping(Tab, Place) | hook(Tab, Place) | mark(Tab, Place) | follow(Tab)
@@ -61,9 +63,7 @@ test "the first lake follows the last, in this tab and in another that's left be
   var ours = Expedition(last), theirs = Expedition(last)
   expect ours.sail_on() and ours.follow(last) == ours.record()
   expect theirs.follow(ours.record()) is none
-  for tab in [ours, theirs] {
-    expect tab.hunt.lake.number == 1 and tab.earlier_bells == 301
-  }
+  for tab in [ours, theirs] { expect tab.hunt.lake.number == 1 and tab.past.bells == 301 }
 }
 
 const vane = Mark { position: 26, depth: 1890 }

@@ -66,7 +66,7 @@ live sight = Mark { position: @position, depth: @sight_depth }
 pub live arcs_in_sight = survey.ringing_through(@heard_arcs, @sight.point())
 pub live mark_in_sight = marks.nearest(@hunt.marks, @sight.point())
 
-pub live bells_raised = voyage.bells_raised(@hunt, @expedition.earlier_bells)
+pub live bells_raised = @expedition.past.bells_with(@hunt)
 pub live is_over = @hunt.outcome() != :searching
 pub live can_ping = not @is_lowering and @hunt.ping_refusal(@position) is none
 pub live can_lower_hook = not @is_lowering and @hunt.hook_refusal(@position) is none

@@ -7,11 +7,26 @@ import ./lake { Lake, LakeNumber, lake_count }
 import ./marks { Mark }
 import ./search { EchoId, Ping, Search }
 
+// What came before the lake that's being searched.
+pub data Past {
+  // How many times the player has gone on from the last lake to the first.
+  laps: u32,
+  // How many bells were raised.
+  bells: u32,
+}
+
+// Which lake of the whole voyage this is, counting every lap.
+pub fn Past.stage_of(self, lake: LakeNumber) -> Int { Int(@laps) * lake_count + lake }
+
+// How many bells have been raised, counting this search's.
+pub fn Past.bells_with(self, hunt: Search) -> u32 {
+  if hunt.outcome() == :raised { @bells.saturating_add(1) } else { @bells }
+}
+
 pub data Voyage {
   lake: LakeNumber = 1,
-  // How many times the player has gone on from the last lake to the first.
+  // These two are a Past, laid flat as saves have always had them.
   laps: u32 = 0,
-  // How many bells were raised before this lake.
   earlier_bells: u32 = 0,
   pings: List<Position> = [],
   hooks: List<Position> = [],
@@ -26,14 +41,14 @@ pub data Voyage {
 
 pub Voyage is Json
 
-// Which lake of the whole voyage this is, counting every lap.
-pub fn Voyage.stage(self) -> Int { Int(@laps) * lake_count + @lake }
+pub fn Voyage.past(self) -> Past { Past { laps: @laps, bells: @earlier_bells } }
+pub fn Voyage.stage(self) -> Int { @past().stage_of(@lake) }
 
-pub fn record(hunt: Search, laps: u32, earlier_bells: u32) -> Voyage {
+pub fn record(hunt: Search, past: Past) -> Voyage {
   Voyage {
     lake: hunt.lake.number,
-    laps,
-    earlier_bells,
+    laps: past.laps,
+    earlier_bells: past.bells,
     pings: hunt.log.map(ping => ping.position),
     hooks: hunt.casts.map(cast => cast.position),
     discounted: hunt.discounted,
@@ -89,15 +104,11 @@ pub fn Voyage.is_ahead_of(self, other: Voyage) -> Bool {
     and (@pings.size + @hooks.size > other.pings.size + other.hooks.size or has_unsaved_marks)
 }
 
-// After the last lake comes the first again.
-pub fn after(hunt: Search, laps: u32, earlier_bells: u32) -> Voyage {
+// The start of the next lake's search. After the last lake comes the first again.
+pub fn after(hunt: Search, past: Past) -> Voyage {
   Voyage {
     lake: hunt.lake.number % lake_count + 1,
-    laps: if hunt.lake.number == lake_count { laps + 1 } else { laps },
-    earlier_bells: bells_raised(hunt, earlier_bells),
+    laps: if hunt.lake.number == lake_count { past.laps + 1 } else { past.laps },
+    earlier_bells: past.bells_with(hunt),
   }
-}
-
-pub fn bells_raised(hunt: Search, earlier_bells: u32) -> u32 {
-  if hunt.outcome() == :raised { earlier_bells.saturating_add(1) } else { earlier_bells }
 }

@@ -1,5 +1,7 @@
 type Move = ping(Position) | hook(Position) | discount(u8, u8) | mark(Mark) | unmark(u8)
 
+const no_past = Past { laps: 0, bells: 0 }
+
 test "any search comes back the same after it's saved" (number: LakeNumber, moves: List<Move>) {
   var hunt = Search(Lake(number))
   for move in moves {
@@ -12,18 +14,21 @@ test "any search comes back the same after it's saved" (number: LakeNumber, move
     }
   }
 
-  expect json.decode<Voyage>(json.encode(record(hunt, 0, 0))).replay() == hunt
+  expect json.decode<Voyage>(json.encode(record(hunt, no_past))).replay() == hunt
 }
 
-expect after(Search(Lake(lake_count)), 2, 7) == Voyage { lake: 1, laps: 3, earlier_bells: 7 }
-expect after(Search(Lake(1)), 2, 7) == Voyage { lake: 2, laps: 2, earlier_bells: 7 }
+expect after(Search(Lake(lake_count)), Past { laps: 2, bells: 7 })
+  == Voyage { lake: 1, laps: 3, earlier_bells: 7 }
+
+expect after(Search(Lake(1)), Past { laps: 2, bells: 7 })
+  == Voyage { lake: 2, laps: 2, earlier_bells: 7 }
 
 fn under_way() -> Voyage {
   var hunt = Search(Lake(3))
   expect hunt.ping(40) and hunt.lower_hook(5)
   expect hunt.add_mark(Mark { position: 26, depth: 1890 })
   hunt.toggle_discount(EchoId { ping: 0, echo: 4 })
-  record(hunt, 0, 2)
+  record(hunt, Past { laps: 0, bells: 2 })
 }
 
 test "moves that were made in a different valley aren't played again" {
@@ -38,7 +43,7 @@ test "discounts aren't put on a trace that has changed, but the other moves are 
 
 test "a save from the first version keeps its pings and hooks, and loses its discounts" {
   text = `{"lake":3,"pings":[40,20],"hooks":[5],"discounted":[{"ping":0,"echo":4}]}`
-  kept = record(json.decode<Voyage>(text).replay(), 0, 0)
+  kept = record(json.decode<Voyage>(text).replay(), no_past)
   expect kept.pings == [40, 20] and kept.hooks == [5] and kept.discounted.is_empty()
 }
 
