@@ -12,11 +12,12 @@ import ./motion
 import ./paint
 import ./readings { Readings }
 import ./recorder { Recorder }
+import ./saving
 import ./sounds { SoundSwitch }
 
 // An expedition is only made as the page opens. So every handler, action and task has to go through
 // its methods, which never shorten or reorder a lake's log.
-claim never uses Expedition.new except [game.expedition]
+claim never uses Expedition.new except [saving.expedition]
 
 // A graphics reset wipes every canvas. So each has to be painted on every frame, or kept painted.
 claim never uses paint.fresh_pen except [motion.animate, chart.keep_painted]

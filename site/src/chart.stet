@@ -9,6 +9,7 @@ import ./paint_hook
 import ./paint_scenery
 import ./paint_sketch
 import ./paint_valley
+import ./playback
 import ./verdicts
 
 pub view Chart() {
@@ -62,7 +63,7 @@ pub view Chart() {
       on.mount={await motion.animate(element)}
     ></canvas>
     <Rulers/>
-    if game.hunt.log.is_empty() and game.hunt.casts.is_empty() and not game.is_lowering { <Tale/> }
+    if game.hunt.log.is_empty() and game.hunt.casts.is_empty() and not playback.is_lowering { <Tale/> }
   </div>
 }
 

@@ -2,6 +2,7 @@
 import icons { Icon }
 import ./game
 import ./keys
+import ./playback
 import ./sight { deepest_sight, shallowest_sight }
 import ./wording
 
@@ -17,7 +18,7 @@ pub view Controls() {
         aria-label="Boat"
         min="1"
         max="99"
-        disabled={game.is_lowering}
+        disabled={playback.is_lowering}
         value={game.position}
         on.keydown={keys.keep_arrows(event)}
         on.input={game.row_to(value)}

@@ -1,6 +1,7 @@
 // Says what has just happened, and what to try next.
 import ./advice { Advice }
 import ./game
+import ./playback
 
 const waiting = Advice {
   title: "The line pays out",
@@ -8,7 +9,7 @@ const waiting = Advice {
 }
 
 pub view Guide() {
-  live said = if game.is_lowering { waiting } else { advice.on_search(game.hunt) }
+  live said = if playback.is_lowering { waiting } else { advice.on_search(game.hunt) }
 
   <section class="panel" class.raised={game.hunt.outcome() == :raised}>
     <div id="advice" role="status">

@@ -3,6 +3,7 @@ import fields
 import extra/data_table
 import ./game
 import ./marks { Mark }
+import ./playback
 import ./survey { Arc }
 import ./verdicts
 import ./wording
@@ -41,7 +42,7 @@ pub view MarkList() {
           class="plain row-link"
           aria-label="Go to {entry.place}"
           aria-current={game.mark_in_sight == mark}
-          disabled={game.is_lowering}
+          disabled={playback.is_lowering}
           on.click={game.go_to(mark)}
         >
           {entry.place}

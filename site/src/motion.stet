@@ -7,6 +7,7 @@ import ./paint_arcs
 import ./paint_boat { Rowboat }
 import ./paint_hook
 import ./paint_sight
+import ./playback
 
 const hauling_time = 4s
 
@@ -35,8 +36,9 @@ pub fn animate(canvas: HTMLCanvasElement) {
 
 fn prefers_stillness() -> Bool { Window.matches_media("(prefers-reduced-motion: reduce)") }
 
-// How much of a movement to show, from 0 to 1.
-fn progress(start: MonotonicTime, length: Duration) -> F64 {
+// How much of a movement to show, from 0 to 1. One that this tab never started is already over.
+fn progress(started_at: MonotonicTime?, length: Duration) -> F64 {
+  start = started_at else return 1.0
   if prefers_stillness() { return 1.0 }
   min(F64((Clock.monotonic() - start).ms()) / F64(length.ms()), 1.0)
 }
@@ -47,9 +49,9 @@ fn ease(from: F64, to: F64, part: F64) -> F64 {
 }
 
 fn draw_ping(pen: Pen) {
-  start = game.pinged_at else return
+  start = playback.pinged_at else return
   ping = game.hunt.log.last() else return
-  radius = in_meters(longest_range) * progress(start, game.ping_time)
+  radius = in_meters(longest_range) * progress(start, playback.ping_time)
   paint_arcs.draw_wave(pen, F64(ping.position), radius, game.spreading_arcs)
 }
 
@@ -62,9 +64,9 @@ fn draw_picked_echo(pen: Pen) {
 
 // Draws what hangs under the boat, which is the hook, the sight or the bell.
 fn draw_tackle(pen: Pen, rowboat: Rowboat) {
-  if game.is_lowering {
+  if playback.is_lowering {
     depth = in_meters(game.hunt.cast_from(game.position).depth)
-    paint_hook.draw_hook(pen, rowboat.x, ease(0.5, depth, hook_progress(game.lowering_time)))
+    paint_hook.draw_hook(pen, rowboat.x, ease(0.5, depth, progress(playback.lowered_at, playback.lowering_time)))
     return
   }
 
@@ -72,7 +74,7 @@ fn draw_tackle(pen: Pen, rowboat: Rowboat) {
     :searching =>
       paint_sight.draw(pen, F64(game.position), in_meters(game.sight_depth), game.arcs_in_sight)
     :raised => {
-      (rest, hauled) = (point_in_meters(game.hunt.lake.crown), hook_progress(hauling_time))
+      (rest, hauled) = (point_in_meters(game.hunt.lake.crown), progress(playback.hauled_at, hauling_time))
       (x, y) = (ease(rest.0, rowboat.x, hauled), ease(rest.1, hanging_depth, hauled))
       paint_hook.draw_bell(pen, x, y, 0.25 * hauled * (rowboat.swell * 2.4).sin())
       paint_hook.draw_hook(pen, x, y + 0.2)
@@ -86,5 +88,3 @@ fn draw_tackle(pen: Pen, rowboat: Rowboat) {
     }
   }
 }
-
-fn hook_progress(length: Duration) -> F64 { progress(game.hook_moved_at else return 1.0, length) }
