@@ -1,7 +1,9 @@
 // The chart is a stack of canvases, so that only what moves has to be painted on every frame.
 import browser
 import icons { Icon }
+import ./arcs
 import ./game
+import ./helm
 import ./motion
 import ./paint { Pen, chart_height, chart_width, fresh_pen, in_meters, point_in_meters, sky_height }
 import ./paint_arcs
@@ -10,27 +12,32 @@ import ./paint_scenery
 import ./paint_sketch
 import ./paint_valley
 import ./playback
+import ./study
 import ./verdicts
 
 pub view Chart() {
   var is_dragging = false
 
   task paint_survey {
-    restart on game.settled_arcs, game.studied, game.hunt.log.size, game.hunt.casts, game.sketches
+    restart on arcs.drawn_still,
+      study.ping_index,
+      game.hunt.log.size,
+      game.hunt.casts,
+      arcs.sketches
 
     canvas = await layer("arcs") else return
     await keep_painted(canvas, pen => {
-      paint_arcs.draw_arcs(pen, game.settled_arcs, game.studied)
-      for drawing in game.sketches { paint_sketch.draw(pen, drawing) }
+      paint_arcs.draw_arcs(pen, arcs.drawn_still, study.ping_index)
+      for drawing in arcs.sketches { paint_sketch.draw(pen, drawing) }
       paint_hook.draw_misses(pen, game.hunt.casts)
-      paint_arcs.draw_buoys(pen, game.hunt.log, game.studied)
+      paint_arcs.draw_buoys(pen, game.hunt.log, study.ping_index)
     })
   }
 
   <div
     class="chart"
     role="img"
-    aria-label="A slice through the lake, with the boat {game.position} m from the west shore"
+    aria-label="A slice through the lake, with the boat {helm.position} m from the west shore"
     on.pointerdown={
       @is_dragging = event.button == 0
       if @is_dragging { steer(event) }
@@ -63,7 +70,9 @@ pub view Chart() {
       on.mount={await motion.animate(element)}
     ></canvas>
     <Rulers/>
-    if game.hunt.log.is_empty() and game.hunt.casts.is_empty() and not playback.is_lowering { <Tale/> }
+    if game.hunt.log.is_empty() and game.hunt.casts.is_empty() and not playback.is_lowering {
+      <Tale/>
+    }
   </div>
 }
 
@@ -170,9 +179,9 @@ fn keep_painted(canvas: HTMLCanvasElement, draw: fn(Pen)) {
 
 // Pointing at the sky only rows the boat. Pointing into the water moves the sight there too.
 fn steer(event: PointerEvent) {
-  game.row_to((event.x / event.width * chart_width).round().to_int_clamped())
+  helm.row_to((event.x / event.width * chart_width).round().to_int_clamped())
   depth = event.y / event.height * chart_height - sky_height
   if depth > 1.0 {
-    game.move_sight(10 * (depth * 10.0).round().to_int_clamped())
+    helm.move_sight(10 * (depth * 10.0).round().to_int_clamped())
   }
 }

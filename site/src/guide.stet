@@ -1,6 +1,7 @@
 // Says what has just happened, and what to try next.
 import ./advice { Advice }
 import ./game
+import ./moves
 import ./playback
 
 const waiting = Advice {
@@ -21,7 +22,7 @@ pub view Guide() {
     }
     for sentence in advice.on_marks(game.hunt) { <p>{sentence}</p> }
     if game.is_over {
-      <button class="primary" on.click={game.next_lake()}>"Next lake"</button>
+      <button class="primary" on.click={moves.next_lake()}>"Next lake"</button>
     }
   </section>
 }

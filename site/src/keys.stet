@@ -1,7 +1,9 @@
 // The keyboard's shortcuts.
 import widgets/shortcuts { Command }
-import ./game
+import ./helm
 import ./help
+import ./moves
+import ./study
 
 pub type Move =
   | row(Int)
@@ -35,14 +37,14 @@ var listener = shortcuts.Listener()
 pub fn press(event: KeyEvent) {
   move = @listener.press(event, commands) else return
   match move {
-    :row(meters) => game.row_to(game.position + meters)
-    :sight(drop) => game.move_sight(game.sight_depth + drop)
-    :ping => game.ping()
-    :hook => game.lower_hook()
-    :step_echo(step) => game.step_echo(step)
-    :study_gold => game.study_gold()
-    :discount => if not event.repeat { game.toggle_discount() }
-    :mark => if not event.repeat { game.toggle_mark() }
+    :row(meters) => helm.row_to(helm.position + meters)
+    :sight(drop) => helm.move_sight(helm.sight_depth + drop)
+    :ping => moves.ping()
+    :hook => moves.lower_hook()
+    :step_echo(step) => study.step_echo(step)
+    :study_gold => study.pick_gold_at_sight()
+    :discount => if not event.repeat { moves.toggle_discount() }
+    :mark => if not event.repeat { moves.toggle_mark() }
     :help => help.open()
   }
 }

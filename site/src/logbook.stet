@@ -3,6 +3,7 @@ import fields
 import extra/data_table
 import ./game
 import ./search { Search }
+import ./study
 
 data Entry { number: Int, position: Int, echoes: Int, ringing: Int, discounted: Int }
 Entry is fields.Fields
@@ -41,8 +42,8 @@ pub view Logbook() {
           "number" => <button
             class="plain row-link"
             aria-label="Study ping {entry.number}"
-            aria-current={game.studied == entry.number - 1}
-            on.click={game.study(entry.number - 1)}
+            aria-current={study.ping_index == entry.number - 1}
+            on.click={study.show_ping(entry.number - 1)}
           >
             {entry.number}
           </button>

@@ -1,8 +1,11 @@
 // The list of marks, from which the boat and the sight can be sent to any of them.
 import fields
 import extra/data_table
+import ./arcs
 import ./game
+import ./helm
 import ./marks { Mark }
+import ./moves
 import ./playback
 import ./survey { Arc }
 import ./verdicts
@@ -11,11 +14,11 @@ import ./wording
 data Entry { index: Int, place: Text, set_aside: Text }
 Entry is fields.Fields
 
-fn entries(listed: [Mark], arcs: [Arc]) -> List<Entry> {
+fn entries(listed: [Mark], counted: [Arc]) -> List<Entry> {
   List.filled_by(listed.size, index => Entry {
     index,
     place: wording.whereabouts(listed[index]),
-    set_aside: survey.ringing_through(arcs, listed[index].point()).size.with_noun("arc"),
+    set_aside: survey.ringing_through(counted, listed[index].point()).size.with_noun("arc"),
   })
 }
 
@@ -25,7 +28,7 @@ pub view MarkList() {
     data_table.column("set_aside", "Sets aside", sortable: false, numeric: true),
   ]
   live listed = marks.in_order(game.hunt.marks)
-  live rows = entries(@listed, game.heard_arcs)
+  live rows = entries(@listed, arcs.counted)
   live table = data_table.table(@rows, entry => entry.place, @columns)
 
   <section class="panel mark-list">
@@ -41,9 +44,9 @@ pub view MarkList() {
         <button
           class="plain row-link"
           aria-label="Go to {entry.place}"
-          aria-current={game.mark_in_sight == mark}
+          aria-current={moves.mark_at_sight == mark}
           disabled={playback.is_lowering}
-          on.click={game.go_to(mark)}
+          on.click={helm.go_to(mark)}
         >
           {entry.place}
         </button>

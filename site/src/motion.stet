@@ -1,13 +1,16 @@
 // Paints whatever moves on the chart, on every frame.
 import browser
+import ./arcs
 import ./echoes { longest_range }
 import ./game
+import ./helm
 import ./paint { Pen, fresh_pen, in_meters, point_in_meters }
 import ./paint_arcs
 import ./paint_boat { Rowboat }
 import ./paint_hook
 import ./paint_sight
 import ./playback
+import ./study
 
 const hauling_time = 4s
 
@@ -15,14 +18,14 @@ const hauling_time = 4s
 const hanging_depth = 2.6
 
 pub fn animate(canvas: HTMLCanvasElement) {
-  var rowboat = Rowboat { x: F64(game.position) }
+  var rowboat = Rowboat { x: F64(helm.position) }
   var last_frame = await Window.next_frame()
   loop {
     now = await Window.next_frame()
     if prefers_stillness() {
-      rowboat.x = F64(game.position)
+      rowboat.x = F64(helm.position)
     } else {
-      rowboat.glide(F64(game.position), (now - last_frame) / 1000.0)
+      rowboat.glide(F64(helm.position), (now - last_frame) / 1000.0)
     }
 
     last_frame = now
@@ -52,12 +55,12 @@ fn draw_ping(pen: Pen) {
   start = playback.pinged_at else return
   ping = game.hunt.log.last() else return
   radius = in_meters(longest_range) * progress(start, playback.ping_time)
-  paint_arcs.draw_wave(pen, F64(ping.position), radius, game.spreading_arcs)
+  paint_arcs.draw_wave(pen, F64(ping.position), radius, arcs.drawn_by_wave)
 }
 
 fn draw_picked_echo(pen: Pen) {
-  ping = game.studied_ping else return
-  echo = game.picked_echo else return
+  ping = study.ping else return
+  echo = study.picked_echo else return
   paint_arcs.draw_picked(pen, ping.position, echo.blip.range)
   if game.is_over { paint_arcs.draw_route(pen, ping.position, echo.route) }
 }
@@ -65,14 +68,14 @@ fn draw_picked_echo(pen: Pen) {
 // Draws what hangs under the boat, which is the hook, the sight or the bell.
 fn draw_tackle(pen: Pen, rowboat: Rowboat) {
   if playback.is_lowering {
-    depth = in_meters(game.hunt.cast_from(game.position).depth)
+    depth = in_meters(game.hunt.cast_from(helm.position).depth)
     paint_hook.draw_hook(pen, rowboat.x, ease(0.5, depth, progress(playback.lowered_at, playback.lowering_time)))
     return
   }
 
   match game.hunt.outcome() {
     :searching =>
-      paint_sight.draw(pen, F64(game.position), in_meters(game.sight_depth), game.arcs_in_sight)
+      paint_sight.draw(pen, F64(helm.position), in_meters(helm.sight_depth), arcs.at_sight)
     :raised => {
       (rest, hauled) = (point_in_meters(game.hunt.lake.crown), progress(playback.hauled_at, hauling_time))
       (x, y) = (ease(rest.0, rowboat.x, hauled), ease(rest.1, hanging_depth, hauled))

@@ -1,10 +1,13 @@
 // What's left to spend, what the sight is over, and what can be done there.
 import icons { Icon }
+import ./arcs
 import ./game
+import ./moves
+import ./study
 import ./survey
 
 pub view Readings() {
-  live agreeing = survey.agreement(game.arcs_in_sight)
+  live agreeing = survey.agreement(arcs.at_sight)
 
   <div class="panel">
     <dl>
@@ -19,11 +22,11 @@ pub view Readings() {
       </div>
     </dl>
     <div class="buttons">
-      <button disabled={not game.can_toggle_mark} on.click={game.toggle_mark()}>
+      <button disabled={not moves.can_toggle_mark} on.click={moves.toggle_mark()}>
         <Icon name={icons.diamond}/>
-        if game.mark_in_sight is none { "Mark vane" } else { "Remove mark" }
+        if moves.mark_at_sight is none { "Mark vane" } else { "Remove mark" }
       </button>
-      <button disabled={game.arcs_in_sight.is_empty()} on.click={game.study_gold()}>
+      <button disabled={arcs.at_sight.is_empty()} on.click={study.pick_gold_at_sight()}>
         <Icon name={icons.activity}/>"Study gold here"
       </button>
     </div>

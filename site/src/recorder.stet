@@ -1,9 +1,12 @@
 // The trace of one ping, on which an echo can be picked out and discounted.
 import icons { Icon }
+import ./arcs
 import ./echoes { Blip, distance_per_millisecond, longest_range }
 import ./game
+import ./moves
 import ./scene { Material }
 import ./search { EchoId }
+import ./study
 import ./voices
 import ./wording
 
@@ -12,8 +15,8 @@ const longest_delay = 2 * longest_range / distance_per_millisecond
 pub view Recorder() {
   <section class="panel" aria-label="Trace">
     <div class="heading">
-      if game.studied_ping is some(ping) {
-        <h2>"Ping {game.studied + 1}, from {ping.position} m"</h2>
+      if study.ping is some(ping) {
+        <h2>"Ping {study.ping_index + 1}, from {ping.position} m"</h2>
         <Picker/>
       } else {
         <h2>"Trace"</h2>
@@ -32,10 +35,10 @@ pub view Recorder() {
 }
 
 view Picker() {
-  live is_discounted = game.picked_id is some(id) and game.hunt.discounted.has(id)
+  live is_discounted = study.picked_id is some(id) and game.hunt.discounted.has(id)
 
   <p id="picked" aria-live="polite">
-    if game.picked_echo is some(echo) {
+    if study.picked_echo is some(echo) {
       "{wording.blip(echo.blip)}"
       if game.is_over { " {wording.route(echo.route)}" }
     } else if game.is_over {
@@ -45,16 +48,16 @@ view Picker() {
     }
   </p>
   <div class="buttons">
-    <button class="small icon" aria-label="Earlier echo" on.click={game.step_echo(-1)}>
+    <button class="small icon" aria-label="Earlier echo" on.click={study.step_echo(-1)}>
       <Icon name={icons.chevron_left}/>
     </button>
-    <button class="small icon" aria-label="Later echo" on.click={game.step_echo(1)}>
+    <button class="small icon" aria-label="Later echo" on.click={study.step_echo(1)}>
       <Icon name={icons.chevron_right}/>
     </button>
     <button
       class="small discount"
-      disabled={game.picked_echo is none or game.is_over}
-      on.click={game.toggle_discount()}
+      disabled={study.picked_echo is none or game.is_over}
+      on.click={moves.toggle_discount()}
     >
       if @is_discounted { "Restore" } else { "Discount" }
     </button>
@@ -67,8 +70,8 @@ view Lane(voice: Material) {
     <input
       type="checkbox"
       aria-label="Show {voice.name} arcs"
-      checked={not game.hidden_voices.has(voice)}
-      on.change={game.show_voice(voice, checked)}
+      checked={not arcs.hidden_voices.has(voice)}
+      on.change={arcs.show_voice(voice, checked)}
     />
     {voices.title(voice)}
   </label>
@@ -77,22 +80,22 @@ view Lane(voice: Material) {
     viewBox="0 0 {longest_range} 100"
     preserveAspectRatio="none"
     role="presentation"
-    on.dblclick={game.toggle_discount()}
-    on.click={game.pick_at(
+    on.dblclick={moves.toggle_discount()}
+    on.click={study.pick_at(
       voice,
       (event.x / event.width * F64(longest_range)).to_int_clamped(),
       (100.0 - event.y / event.height * 100.0).to_int_clamped(),
     )}
   >
-    if game.studied_ping is some(ping) {
+    if study.ping is some(ping) {
       for i, echo in ping.echoes key i {
         if echo.blip.voice != voice { continue }
-        id = EchoId { ping: game.studied, echo: i }
+        id = EchoId { ping: study.ping_index, echo: i }
         <path
           d={outline(echo.blip)}
-          class.picked={game.picked == i}
+          class.picked={study.picked_id == id}
           class.discounted={game.hunt.discounted.has(id)}
-          class.set-aside={game.set_aside.has(id)}
+          class.set-aside={arcs.set_aside_ids.has(id)}
         />
       }
     }

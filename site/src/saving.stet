@@ -2,10 +2,10 @@
 import storage
 import ./boat { Position }
 import ./expedition { Expedition }
-import ./game
 import ./marks { Mark }
 import ./playback
 import ./search { EchoId }
+import ./study
 import ./voyage { Voyage }
 
 pub type Move =
@@ -51,7 +51,7 @@ fn follow_other_tab() {
   (stage, pings) = (@expedition.stage(), @hunt.log.size)
   if @expedition.follow(kept) is some(fuller) { @saved.set(fuller) }
   has_sailed_on = @expedition.stage() != stage
-  if has_sailed_on or @hunt.log.size != pings { game.show_newest_ping() }
+  if has_sailed_on or @hunt.log.size != pings { study.show_newest_ping() }
 
   // A hook that's on its way down mustn't land in a different lake.
   if has_sailed_on { playback.abandon_hook() }

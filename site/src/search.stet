@@ -2,6 +2,7 @@
 import json { Json }
 import ./boat { Position, afloat }
 import ./echoes { Echo, is_honest, is_real, listen }
+import ./geometry { Point }
 import ./hook { Cast, can_hook, has_way_to }
 import ./lake { Lake, LakeNumber, vane_count }
 import ./marks { Mark, nearest }
@@ -148,8 +149,8 @@ pub fn Search.toggle_discount(edit self, id: EchoId) {
 
 // This doesn't ask whether the search is over, since that would give away a hook that's still on
 // its way down.
-pub fn Search.can_mark(self, place: Mark) -> Bool {
-  @marks.size < vane_count(@lake.number) and nearest(@marks, place.point()) is none
+pub fn Search.can_mark(self, sight: Point) -> Bool {
+  @marks.size < vane_count(@lake.number) and nearest(@marks, sight) is none
 }
 
 // Returns false if the mark is refused.
@@ -160,7 +161,7 @@ pub fn Search.add_mark(edit self, place: Mark) -> Bool {
   claim @marks == if result { old @marks + [place] } else { old @marks }
   claim identical(self, Search { ..old self, marks: @marks })
 
-  if not @can_mark(place) { return false }
+  if not @can_mark(place.point()) { return false }
   @marks.push(place)
   true
 }
