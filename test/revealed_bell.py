@@ -10,7 +10,7 @@ from support.pictures import Picture, box_of, contrast, pixels_round
 
 SIZES = [(1280, 800), (390, 844)]
 TINTS = [(80, 215, 165), (150, 180, 255), (255, 205, 95)]
-CIRCLES = """[...document.querySelectorAll(".knocks circle")].map(
+CIRCLES = """[...document.querySelectorAll(".misses circle")].map(
     it => [it.cx, it.cy, it.r].map(length => length.baseVal.value))"""
 
 
@@ -20,7 +20,7 @@ class Chart:
         self.box = box_of(tab, ".chart")
         self.meter = self.box["width"] / 100
         self.circles = tab.run(CIRCLES)
-        self.seen, self.bare = Picture(tab), Picture(tab, without=".knocks circle")
+        self.seen, self.bare = Picture(tab), Picture(tab, without=".misses circle")
 
     def near(self, x, depth, reach):
         """The pixels within `reach` of a place that's given in meters."""

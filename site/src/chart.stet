@@ -4,8 +4,9 @@ import icons { Icon }
 import ./arcs
 import ./game
 import ./helm
+import ./misses { Misses }
 import ./motion
-import ./paint { Pen, chart_height, chart_width, fresh_pen, in_meters, point_in_meters, sky_height }
+import ./paint { Pen, chart_height, chart_width, fresh_pen, in_meters, sky_height }
 import ./paint_arcs
 import ./paint_hook
 import ./paint_scenery
@@ -61,7 +62,7 @@ pub view Chart() {
       ></canvas>
     }
     <canvas id="arcs" class.faded={game.is_over} width="2000" height="1040"></canvas>
-    <Knocks/>
+    <Misses/>
     <Marks/>
     <canvas
       id="moving"
@@ -109,55 +110,6 @@ view Marks() {
         some(:wrong) => <Icon name={icons.circle_x}/>
       }
     </span>
-  }
-}
-
-// And so are the circles of the knocks that the bell echoed. They all meet at the bell, so at the
-// end they're thinner, and stop short of it.
-view Knocks() {
-  <svg
-    class="knocks"
-    class.revealed={game.is_over}
-    viewBox="0 {-sky_height} {chart_width} {chart_height}"
-  >
-    <g>
-      for cast in game.hunt.casts key cast.position {
-        range = cast.echo_range else continue
-        <circle cx={Int(cast.position)} cy={in_meters(cast.depth)} r={in_meters(range)}/>
-      }
-    </g>
-    if game.is_over {
-      <Clearing/>
-      <Crosses/>
-    }
-  </svg>
-}
-
-// This masks the circles around the middle of the bell.
-view Clearing() {
-  (x, y) = point_in_meters(game.hunt.lake.crown)
-
-  <mask
-    id="clearing"
-    maskUnits="userSpaceOnUse"
-    x="0"
-    y={-sky_height}
-    width={chart_width}
-    height={chart_height}
-  >
-    <rect y={-sky_height} width={chart_width} height={chart_height} fill="white"/>
-    <ellipse cx={x} cy={y + 1.0} rx="2.8" ry="2.8" fill="black"/>
-  </mask>
-}
-
-// The crosses on the canvas fade with the arcs, so these take their place.
-view Crosses() {
-  for cast in game.hunt.casts key cast.position {
-    if cast.has_bell { continue }
-    <path
-      class="cross voice-{cast.struck.name}"
-      d="M{cast.position} {in_meters(cast.depth)} m-0.7 -0.7 l1.4 1.4 m0 -1.4 l-1.4 1.4"
-    />
   }
 }
 

@@ -84,10 +84,7 @@ fn draw_tackle(pen: Pen, rowboat: Rowboat) {
     }
     :lost => {
       (x, y) = point_in_meters(game.hunt.lake.crown)
-
-      // On a phone, its true size is too few pixels to show a shape.
-      size = (640.0 / F64(pen.canvas.client_width)).clamp(1.0, 1.6)
-      paint_hook.draw_bell(pen, x, y, 0.0, size: size)
+      paint_hook.draw_bell(pen, x, y, 0.0, size: paint_hook.magnification(pen.canvas.client_width))
     }
   }
 }

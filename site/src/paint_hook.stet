@@ -1,9 +1,24 @@
 // The hook, the crosses that its misses leave, and the bell.
 import browser
 import math { pi, tau }
+import ./buildings { bell_height }
 import ./hook { Cast }
 import ./paint { Pen, fill_disc, halo, in_meters, stroke_line }
 import ./voices { tint }
+
+// A cross goes this many meters to each side of its hook, and as far up and down.
+const cross_reach = 0.7
+
+// The bell's middle is this many meters under its crown.
+pub const crown_to_middle = in_meters(bell_height) / 2.0
+
+// On a chart that's this many pixels wide, the bell is 14 across. Fewer hardly show its shape.
+const narrowest_true_chart = 640.0
+const greatest_magnification = 1.6
+
+// A circle of this radius, in meters, holds the bell at its greatest magnification. The tips of its
+// lip and their dark edge are then 2.6 m from its middle, and the rest is a margin.
+pub const bell_clearance = 2.8
 
 pub fn draw_hook(pen: Pen, x: F64, depth: F64) {
   stroke_line(pen, "#d9c39a", 0.12, [(x, 0.0), (x, max(depth - 1.4, 0.0))])
@@ -21,20 +36,30 @@ pub fn draw_misses(pen: Pen, casts: [Cast]) {
     if cast.has_bell { continue }
     (x, y) = (F64(cast.position), in_meters(cast.depth))
     stroke_line(pen, "rgb(217 195 154 / 0.35)", 0.1, [(x, 0.0), (x, y)])
-    for slant in [-0.7, 0.7] {
-      stroke_line(pen, "rgb({tint(cast.struck)})", 0.3, [
-        (x - 0.7, y - slant),
-        (x + 0.7, y + slant),
-      ])
+    for (from, to) in cross_of(cast) {
+      stroke_line(pen, "rgb({tint(cast.struck)})", 0.3, [from, to])
     }
   }
 }
 
+// The two strokes of the cross where a hook landed.
+pub fn cross_of(cast: Cast) -> List<((F64, F64), (F64, F64))> {
+  (x, y) = (F64(cast.position), in_meters(cast.depth))
+  [-cross_reach, cross_reach].map(
+    slant => ((x - cross_reach, y - slant), (x + cross_reach, y + slant))
+  )
+}
+
+// How much to magnify a bell that's left on the bottom, so that it still has a shape on a phone.
+pub fn magnification(chart_pixels: Int) -> F64 {
+  (narrowest_true_chart / F64(chart_pixels)).clamp(1.0, greatest_magnification)
+}
+
 // The bell hangs from its crown, which is at x and y. It's magnified about its middle.
 pub fn draw_bell(pen: Pen, x: F64, y: F64, swing: F64, size: F64 = 1.0) {
-  halo(pen, x, y + 1.0, 7.0, tint(:metal), 0.55)
+  halo(pen, x, y + crown_to_middle, 7.0, tint(:metal), 0.55)
   pen.save()
-  pen.translate(x, y + 1.0 - size)
+  pen.translate(x, y + crown_to_middle - size * crown_to_middle)
   pen.scale(size, size)
   pen.rotate(swing)
   pen.fill_style = "#8a5a1c"

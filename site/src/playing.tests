@@ -68,12 +68,12 @@ pub fn ink(tab: BrowserTab, layer: Str, x: F64, depth: F64) -> TestColor {
   tab.color_at(css("canvas#{layer}"), left, top)
 }
 
-pub const circle = css(".knocks circle")
+pub const circle = css(".misses circle")
 
 // Each circle's center and radius, in meters.
 pub fn circles(tab: BrowserTab) -> List<Text> {
   List.filled_by(tab.count(circle), i => {
-    one = css(".knocks circle:nth-of-type({i + 1})")
+    one = css(".misses circle:nth-of-type({i + 1})")
     values = ["cx", "cy", "r"].filter_map(name => tab.attribute(one, name))
     "({values[0]}, {values[1]}) {values[2]}"
   })
