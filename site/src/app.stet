@@ -1,3 +1,4 @@
+import ./canvases
 import ./chart { Chart }
 import ./controls { Controls }
 import ./expedition { Expedition }
@@ -20,7 +21,7 @@ import ./sounds { SoundSwitch }
 claim never uses Expedition.new except [saving.expedition]
 
 // A graphics reset wipes every canvas. So each has to be painted on every frame, or kept painted.
-claim never uses paint.fresh_pen except [motion.animate, chart.keep_painted]
+claim never uses paint.fresh_pen except [motion.animate, canvases.keep_painted]
 
 view Page() {
   <main class="dark" on.keydown={keys.press(event)}>
