@@ -15,6 +15,7 @@ import ./readings { Readings }
 import ./recorder { Recorder }
 import ./saving
 import ./sounds { SoundSwitch }
+import ./voices
 
 // An expedition is only made as the page opens. So every handler, action and task has to go through
 // its methods, which never shorten or reorder a lake's log.
@@ -24,7 +25,14 @@ claim never uses Expedition.new except [saving.expedition]
 claim never uses paint.fresh_pen except [motion.animate, canvases.keep_painted]
 
 view Page() {
-  <main class="dark" on.keydown={keys.press(event)}>
+  <main
+    class="dark"
+    style.--chart-shape="{paint.chart_width} / {paint.chart_height}"
+    style.--mud={voices.green}
+    style.--stone={voices.blue}
+    style.--metal={voices.gold}
+    on.keydown={keys.press(event)}
+  >
     <header>
       <h1>"The Bell Under the Lake"</h1>
       <Tally/>

@@ -1,6 +1,6 @@
 .chart {
   position: relative;
-  aspect-ratio: 100 / 52;
+  aspect-ratio: var(--chart-shape);
   overflow: hidden;
   border-radius: 10px;
   box-shadow: 0 0 0 1px var(--line);

@@ -5,6 +5,7 @@ import random { Rng }
 import ./geometry { Point }
 import ./paint { Pen, chart_width, fill_disc, fill_shape, point_in_meters, stroke_line, use_gradient, water_depth }
 import ./scene { Scene }
+import ./voices { tint }
 
 const shadow = "#0a1c28"
 
@@ -22,7 +23,7 @@ pub fn draw(pen: Pen, scene: Scene) {
       :vane => draw_plain(pen, part.outline, "#e2b659")
 
       // This shows where the bell lay, once it's been hauled away.
-      :bell => draw_plain(pen, part.outline, "rgb(255 205 95 / 0.4)")
+      :bell => draw_plain(pen, part.outline, "rgb({tint(:metal)} / 0.4)")
 
       // The ground is drawn below, in one piece.
       :ground => continue

@@ -107,5 +107,7 @@ const styles: [u8] = embed "../style.css"
 
 test "a lane has the same color as its arcs" {
   voice = Material.all[each(0..3)]
-  expect styles.contains(".voice-{voice.name} \{ color: rgb({voices.tint(voice)}); }")
+  variables = open_game().attribute(css("main"), "style") else ""
+  expect variables.contains("--{voice.name}: {voices.tint(voice)};")
+  expect styles.contains(".voice-{voice.name} \{ color: rgb(var(--{voice.name})); }")
 }
