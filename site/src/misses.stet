@@ -3,7 +3,7 @@
 import ./game
 import ./hook { Cast }
 import ./paint { chart_height, chart_width, in_meters, point_in_meters, sky_height }
-import ./paint_hook { bell_clearance, cross_of, crown_to_middle }
+import ./paint_hook { bell_clearance, cross_strokes, crown_to_middle }
 
 // The circles all meet at the bell, so at the end they're thinner, and stop short of it.
 pub view Misses() {
@@ -51,5 +51,11 @@ view Crosses() {
 }
 
 fn cross_path(cast: Cast) -> Text {
-  cross_of(cast).map(((from, to)) => "M{from.0} {from.1} L{to.0} {to.1}").join(" ")
+  var path = "M{cast.position} {in_meters(cast.depth)}", at = (0.0, 0.0)
+  for (from, to) in cross_strokes {
+    path.add(" m{from.0 - at.0} {from.1 - at.1} l{to.0 - from.0} {to.1 - from.1}")
+    at = to
+  }
+
+  path
 }

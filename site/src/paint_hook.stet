@@ -9,6 +9,12 @@ import ./voices { tint }
 // A cross goes this many meters to each side of its hook, and as far up and down.
 const cross_reach = 0.7
 
+// The ends of a cross's two strokes, measured from its hook. The first lies over the second.
+pub const cross_strokes = [
+  ((-cross_reach, -cross_reach), (cross_reach, cross_reach)),
+  ((cross_reach, -cross_reach), (-cross_reach, cross_reach)),
+]
+
 // The bell's middle is this many meters under its crown.
 pub const crown_to_middle = in_meters(bell_height) / 2.0
 
@@ -36,18 +42,11 @@ pub fn draw_misses(pen: Pen, casts: [Cast]) {
     if cast.has_bell { continue }
     (x, y) = (F64(cast.position), in_meters(cast.depth))
     stroke_line(pen, "rgb(217 195 154 / 0.35)", 0.1, [(x, 0.0), (x, y)])
-    for (from, to) in cross_of(cast) {
-      stroke_line(pen, "rgb({tint(cast.struck)})", 0.3, [from, to])
+    for (from, to) in reverse cross_strokes {
+      ends = [(x + from.0, y + from.1), (x + to.0, y + to.1)]
+      stroke_line(pen, "rgb({tint(cast.struck)})", 0.3, ends)
     }
   }
-}
-
-// The two strokes of the cross where a hook landed.
-pub fn cross_of(cast: Cast) -> List<((F64, F64), (F64, F64))> {
-  (x, y) = (F64(cast.position), in_meters(cast.depth))
-  [-cross_reach, cross_reach].map(
-    slant => ((x - cross_reach, y - slant), (x + cross_reach, y + slant))
-  )
 }
 
 // How much to magnify a bell that's left on the bottom, so that it still has a shape on a phone.
