@@ -11,12 +11,12 @@ Stet, whose pages are experimental. It has only been tried in Chromium.
 
 ## A first search
 
-Open the page with nothing saved. The Boat and Sight sliders are beside the Ping button, and once you've clicked
-one, the arrow keys move it a step at a time.
+Open the page with nothing saved, and use the Boat and Sight sliders. Once you've clicked one, the arrow keys move
+it a step at a time.
 
 1. Set Boat to 50 m, and press Ping. Each echo is drawn as an arc.
 2. Ping from 62 m. The advice is headed "Two arcs may cross by chance".
-3. Ping from 70 m, and let the wave pass. Three gold arcs now meet in one place.
+3. Ping from 70 m, and let the wave pass. Gold arcs from all three pings now meet at the bell.
 4. Set Boat to 56 m and Sight to 31.1 m, which puts the sight where they meet. "Gold at the sight" reads
    "3 pings", and you have 13 pings left.
 5. Press Lower hook. The page says "You found it 56 m along and 31.1 m down, with 3 pings and 1 hook."
@@ -60,7 +60,8 @@ A delay gives only a distance, so the chart draws each echo as an arc around the
 
 An echo takes the color of the hardest thing that it touched, which is green for mud, blue for stone and gold for
 metal. The boxes beside the trace hide a color's arcs, though they still count. An echo that bounced twice is a
-ghost, and its blip is low and wide. Double-click a blip to discount it, which takes its arc off the chart.
+ghost, and its blip is low and wide. Click a blip to pick it, or double-click to discount it, which takes its arc
+off the chart.
 
 Every echo follows a real, unblocked path, and its range is half of that path's length. Distances are rounded
 down to a centimeter, and a ping hears out to 60 m. Sound bounces once or twice. It leaves a face as it would a
@@ -180,10 +181,11 @@ The proofs cover the game's rules, and not the page. That the page passes each m
 draws the right answer is only tested. The proofs also go by the valley's lists of solids, faces and corners, and
 it's only tested that those match the valley which is drawn.
 
-**Echoes.** It's proved that every echo in the log has the path, the bounces, the range and the color that the rules
-give. Each ping checks every path that it considers, and drops any that fails. It's proved that a path counts as
-blocked only if it really meets a solid, and that every listed corner answers if it's in earshot across open water.
-It's proved that every ghost's blip is wider than any single bounce's, and is lower too if its range is over 7.5 m.
+**Echoes.** It's proved that every echo in the log bounces off something solid as a face or a corner should send it,
+has only water on the rest of its path, and has the right range and color. The path holds because each ping checks
+every one that it considers, and drops any that fails. It's proved that a path counts as blocked only if it really
+meets a solid, and that every listed corner answers if it's in earshot across open water. It's proved that every
+ghost's blip is wider than any single bounce's, and is lower too if its range is over 7.5 m.
 
 It's only tested that nearer ghosts are lower, and that faces and double bounces answer when they should. Those
 tests cover all 99 positions in all 365 lakes. Each ping is compared with a separate model, and each bounce has to
@@ -204,8 +206,8 @@ on all 365 lakes, that a place is found, that the bell stands in the mud and cle
 from a meter to either side also catches it, and that each lake is still the one that was released.
 
 **Hooks and knocks.** It's proved that a hook catches the bell, and that its knock is answered, just when the rules
-say. A knock has no say in the catch, and a circle of its range passes within a centimeter of the top of the bell.
-It's proved that lowering a hook doesn't change the log, the marks or the discounts.
+say, so a knock has no part in the catch. It's proved that a circle of the knock's range passes within a centimeter
+of the top of the bell, and that lowering a hook doesn't change the log, the marks or the discounts.
 
 It's only tested that a hook can be lowered at any new place while the search is on, and that a catch wins, even on
 the last hook. Where a miss stops is only tested too, at every position in every lake, where its echo is also
