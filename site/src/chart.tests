@@ -1,5 +1,7 @@
+import json
 import test_tabs { TestColor, css, wait }
 import ./playing { aim, click_at, ink, open_game, open_lake_40, ping_from, point_to, resume_game }
+import ./samples { seven_pings }
 
 with test_tabs
 
@@ -82,8 +84,8 @@ test "a ridge is joined to its eaves, and not to the next house" {
 
 test "a roof stays on the chart after a far ping, and after a reload" {
   set_time_limit(120s)
-  tab = resume_game(`{"lake": 7, "pings": [7, 21, 36, 50, 64, 79]}`)
-  ping_from(tab, [93])
+  tab = resume_game("\{\"lake\": 7, \"pings\": {json.encode(seven_pings[..6])}}")
+  ping_from(tab, [seven_pings[6]])
   for is_reloaded in [false, true] {
     if is_reloaded { tab.reload() }
     aim(tab, (22, 1770))
