@@ -69,7 +69,8 @@ fn draw_picked_echo(pen: Pen) {
 fn draw_tackle(pen: Pen, rowboat: Rowboat) {
   if playback.is_lowering {
     depth = in_meters(game.hunt.cast_from(helm.position).depth)
-    paint_hook.draw_hook(pen, rowboat.x, ease(0.5, depth, progress(playback.lowered_at, playback.lowering_time)))
+    lowered = progress(playback.lowered_at, playback.lowering_time)
+    paint_hook.draw_hook(pen, rowboat.x, ease(0.5, depth, lowered))
     return
   }
 
@@ -77,7 +78,8 @@ fn draw_tackle(pen: Pen, rowboat: Rowboat) {
     :searching =>
       paint_sight.draw(pen, F64(helm.position), in_meters(helm.sight_depth), arcs.at_sight)
     :raised => {
-      (rest, hauled) = (point_in_meters(game.hunt.lake.crown), progress(playback.hauled_at, hauling_time))
+      rest = point_in_meters(game.hunt.lake.crown)
+      hauled = progress(playback.hauled_at, hauling_time)
       (x, y) = (ease(rest.0, rowboat.x, hauled), ease(rest.1, hanging_depth, hauled))
       paint_hook.draw_bell(pen, x, y, 0.25 * hauled * (rowboat.swell * 2.4).sin())
       paint_hook.draw_hook(pen, x, y + 0.2)
