@@ -13,7 +13,9 @@ import ./study
 
 const pixels_per_meter = 20.0
 
-pub view Scenery() { <Canvas on.mount={await keep_painted(element, paint_scenery.draw)}/> }
+pub view Scenery() {
+  <Canvas on.mount={await keep_painted(element, paint_scenery.draw)}/>
+}
 
 pub view Valley() {
   <Canvas
@@ -26,7 +28,11 @@ pub view Valley() {
 // The arcs, the sketch, the misses and the buoys.
 pub view Survey() {
   task paint_survey {
-    restart on arcs.drawn_still, arcs.sketches, study.ping_index, game.hunt.log.size, game.hunt.casts
+    restart on arcs.drawn_still,
+      arcs.sketches,
+      study.ping_index,
+      game.hunt.log.size,
+      game.hunt.casts
 
     await next_draw()
     canvas = document.get_element_by_id("arcs")?.as<HTMLCanvasElement>() else return
@@ -41,7 +47,9 @@ pub view Survey() {
   <Canvas id="arcs" class.faded={game.is_over}/>
 }
 
-pub view Moving() { <Canvas id="moving" on.mount={await motion.animate(element)}/> }
+pub view Moving() {
+  <Canvas id="moving" on.mount={await motion.animate(element)}/>
+}
 
 view Canvas(...canvas) {
   <canvas width={pixels_in(chart_width)} height={pixels_in(chart_height)} ...></canvas>

@@ -10,6 +10,7 @@ pub live mark_at_sight = marks.nearest(game.hunt.marks, helm.sight_point)
 
 pub live can_ping = not playback.is_lowering and game.hunt.ping_refusal(helm.position) is none
 pub live can_lower_hook = not playback.is_lowering and game.hunt.hook_refusal(helm.position) is none
+
 pub live can_toggle_mark =
   not game.is_over and (@mark_at_sight is not none or game.hunt.can_mark(helm.sight_point))
 

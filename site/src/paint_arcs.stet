@@ -48,7 +48,8 @@ pub fn draw_picked(pen: Pen, center: Int, range: Int) {
 
 // The path that an echo really took, from the boat and back.
 pub fn draw_route(pen: Pen, position: Position, route: Route) {
-  (start, bounces) = (fine_point_in_meters(afloat(position)), route.bounces().map(fine_point_in_meters))
+  (start, bounces) =
+    (fine_point_in_meters(afloat(position)), route.bounces().map(fine_point_in_meters))
   stroke_line(pen, "#fff3cf", 0.22, [start] + bounces + [start])
   for (x, y) in bounces { halo(pen, x, y, 1.8, "255 255 255", 1.0) }
 }

@@ -3,7 +3,9 @@
 import browser
 import random { Rng }
 import ./geometry { Point }
-import ./paint { Pen, chart_width, fill_disc, fill_shape, point_in_meters, stroke_line, use_gradient, water_depth }
+import ./paint {
+  Pen, chart_width, fill_disc, fill_shape, point_in_meters, stroke_line, use_gradient, water_depth,
+}
 import ./scene { Scene }
 import ./voices { tint }
 
@@ -13,8 +15,9 @@ pub fn draw(pen: Pen, scene: Scene) {
   use_gradient(pen, 0.0, water_depth, ["rgb(60 160 175 / 0.35)", "rgb(30 110 135 / 0.45)"])
   pen.fill_rect(0, 0, chart_width, water_depth)
 
-  ground =
-    scene.parts.filter(part => part.kind == :ground).flat_map(part => part.outline[..2].map(point_in_meters))
+  ground = scene.parts
+    .filter(part => part.kind == :ground)
+    .flat_map(part => part.outline[..2].map(point_in_meters))
   for part in scene.parts {
     match part.kind {
       :wall => draw_wall(pen, part.outline)
