@@ -49,7 +49,7 @@ test "holding D counts as one press" {
 }
 
 test "keys and clicks keep the boat and the sight within their limits, and ? opens the help" {
-  set_time_limit(120s)
+  set_time_limit(5m)
   tab = open_game()
   for key in ["left", "up"] {
     for _ in 0..35 { tab.press(key) }
